@@ -1,0 +1,21 @@
+test "the batch comes first, and both parts are in address order" {
+  layout = Layout([false, true, false, true, true])
+  expect layout.batch_size == 3
+  expect layout.page_in == [1, 3, 4, 0, 2]
+  expect layout.slot_of == [3, 0, 4, 1, 2]
+}
+
+test "every page has a slot that leads back to it" (in_batch: List<Bool>) {
+  layout = Layout(in_batch)
+  for page, is_chosen in in_batch {
+    expect layout.page_in[layout.slot_of[page]] == page
+    expect (layout.slot_of[page] < layout.batch_size) == is_chosen
+  }
+}
+
+test "a run ends at a gap, at the limit or at the last slot" {
+  layout = Layout([false, false, true, true, true])
+  expect layout.run_length(0, 9) == 3
+  expect layout.run_length(0, 2) == 2
+  expect layout.run_length(3, 9) == 2
+}
