@@ -1,0 +1,107 @@
+// An image is a snapshot that has been repacked. Its numbers are little-endian:
+//
+//   8 bytes  "LAZYIMG1"
+//   4 bytes  the CRC-32C of everything from here to the first page
+//   4 bytes  how many pages there are
+//   8 bytes  the size of the address table
+//            the address table, and zeros up to a multiple of the page size
+//            the pages of the opening batch, and then all the others (see layout.stet)
+
+import crc
+import io
+import ./address_table
+import ./layout { Layout }
+import ./pages { PageCount, page_size }
+
+const magic = "LAZYIMG1"
+const checksum_at = 8
+const page_count_at = 12
+const table_size_at = 16
+const table_at = 24
+
+const copy_buffer_pages = 256
+
+pub table Problem | message: Str {
+  partial_page    | "a snapshot's size has to be a multiple of 4096 bytes"
+  too_large       | "a snapshot has to be smaller than 16 TiB"
+  not_an_image    | "this isn't an image made by `pack`"
+  wrong_size      | "the image isn't the size that its header gives"
+  damaged_table   | "the image's header or table is damaged"
+}
+
+// Returns how many pages a snapshot has. It's a plain dump of memory, starting at address 0.
+pub fn count_pages(snapshot: io.File) -> PageCount {
+  size = snapshot.size()
+  if size % page_size != 0 { fail Problem.partial_page }
+  PageCount.of(size / page_size) else fail Problem.too_large
+}
+
+// Passes the image to `add`, a piece at a time.
+pub fn write(snapshot: io.File, in_batch: [Bool], add: fn([u8]) fails io.Error) {
+  add(encode_head(in_batch))
+  layout = Layout(in_batch)
+  var buffer = List.filled(copy_buffer_pages * page_size, u8(0))
+  for first in 0..layout.page_count() by copy_buffer_pages {
+    count = min(copy_buffer_pages, layout.page_count() - first)
+    gather(snapshot, layout, first, edit buffer[..count * page_size])
+    add(buffer[..count * page_size])
+  }
+}
+
+// Fills `into` with the pages for the slots from `first` on, with one read for each run of
+// neighbors.
+fn gather(snapshot: io.File, layout: Layout, first: Size, edit into: [u8]) {
+  count = into.size / page_size
+  var done = 0
+  while done < count {
+    length = layout.run_length(first + done, count - done)
+    address = Int(layout.page_in[first + done]) * page_size
+    read_fully(snapshot, address, edit into[done * page_size..(done + length) * page_size])
+    done += length
+  }
+}
+
+// Returns all that comes before the first page.
+fn encode_head(in_batch: [Bool]) -> List<u8> {
+  runs = address_table.encode(in_batch)
+  var head = List.filled((table_at + runs.size).round_up(page_size), u8(0))
+  head[..checksum_at].copy_from(magic)
+  head.store_le32(page_count_at, u32(in_batch.size))
+  head.store_le64(table_size_at, u64(runs.size))
+  head[table_at..table_at + runs.size].copy_from(runs)
+  head.store_le32(checksum_at, crc.crc32c(0, head[page_count_at..]))
+  head
+}
+
+pub type Image { file: io.File, pub readonly head_size: Size, pub readonly layout: Layout }
+
+// Reads and checks the header and the table, but none of the pages.
+pub fn open(take file: io.File) -> Image {
+  header = file.read_exact(0, table_at) else fail Problem.not_an_image
+  if not header.starts_with(magic) { fail Problem.not_an_image }
+
+  // The sizes are checked against the file's before any memory is allocated for them.
+  page_count = Int(header.load_le32(page_count_at))
+  table_size = Size.of(header.load_le64(table_size_at)) else fail Problem.wrong_size
+  head_size = (table_at + table_size).round_up(page_size)
+  if head_size + page_count * page_size != file.size() { fail Problem.wrong_size }
+
+  head = file.read_exact(0, head_size) else fail file.error(:changed)
+  if crc.crc32c(0, head[page_count_at..]) != header.load_le32(checksum_at) {
+    fail Problem.damaged_table
+  }
+
+  runs = head[table_at..table_at + table_size]
+  in_batch = address_table.decode(runs, page_count) else fail Problem.damaged_table
+  Image { file, head_size, layout: Layout(in_batch) }
+}
+
+// Fills `into` with the pages in the slots from `first` on.
+pub fn Image.read_slots(self, first: PageCount, edit into: [u8]) {
+  read_fully(@file, @head_size + first * page_size, edit into)
+}
+
+// The file's size has been checked, so it can only end early if it has changed since.
+fn read_fully(file: io.File, at: Int, edit into: [u8]) {
+  if file.read_at(at, edit into) < into.size { fail file.error(:changed) }
+}

@@ -1,0 +1,69 @@
+import system { FakeDisk }
+import ./helpers { sample_snapshot }
+
+with Fs, Disk, FileInfo, FileControl = FakeDisk.new()
+
+fn file_of(contents: [u8]) -> io.File {
+  io.save("file", contents)
+  io.open("file")
+}
+
+fn packed(in_batch: [Bool]) -> List<u8> {
+  var bytes = List<u8>()
+  write(file_of(sample_snapshot(in_batch.size)), in_batch, piece => bytes.extend(piece))
+  bytes
+}
+
+fn expect_round_trip(in_batch: [Bool]) {
+  snapshot = sample_snapshot(in_batch.size)
+  image = open(file_of(packed(in_batch)))
+  expect image.layout.batch_size == in_batch.count(is_chosen => is_chosen)
+  var bytes = [u8(0); page_size]
+  for page, slot in image.layout.slot_of {
+    image.read_slots(slot, edit bytes)
+    expect bytes[..] == snapshot[page * page_size..(page + 1) * page_size]
+  }
+}
+
+test "the format, worked by hand" {
+  snapshot = sample_snapshot(3)
+  bytes = packed([false, true, false])
+  expect bytes[..8] == "LAZYIMG1"
+  expect bytes[12..27] == [3, 0, 0, 0, 2, 0, 0, 0, 0, 0, 0, 0, 1, 1, 0]
+  expect bytes[4096..] == concat([snapshot[4096..8192], snapshot[..4096], snapshot[8192..]])
+}
+
+test "every page is found again" (in_batch: List<Bool>) { expect_round_trip(in_batch) }
+
+test "runs may cross the edges of the copy buffer" {
+  expect_round_trip(List.filled_by(600, page => page % 300 < 200))
+}
+
+test "the table may be longer than a page" {
+  expect_round_trip(List.filled_by(4100, page => page % 2 == 0))
+}
+
+test "a flipped bit in the header, the table or the padding is noticed" {
+  var bytes = packed([false, true, false, false])
+  bytes[each(0..28)] ^= u8(1) << each(0, 1, 7)
+  expect open(file_of(bytes)) fails Problem(_)
+}
+
+test "an image of the wrong size is refused" {
+  bytes = packed([true, false])
+  expect open(file_of(bytes[..each(0, 23)])) fails Problem.not_an_image
+  expect open(file_of(bytes[..each(24, 8192, 12287)])) fails Problem.wrong_size
+  expect open(file_of(bytes + [0])) fails Problem.wrong_size
+}
+
+test "an impossible table is refused even if its checksum is right" {
+  var bytes = packed([false, true])
+  bytes[table_at + 1] = 2
+  bytes.store_le32(checksum_at, crc.crc32c(0, bytes[page_count_at..page_size]))
+  expect open(file_of(bytes)) fails Problem.damaged_table
+}
+
+test "a snapshot has whole pages" {
+  expect count_pages(file_of(sample_snapshot(2))) == 2
+  expect count_pages(file_of("abc")) fails Problem.partial_page
+}
