@@ -1,0 +1,43 @@
+// The memory of the process that's being restored.
+
+import ./pages { PageCount, page_size }
+
+// A missing page has no bytes that could be read by mistake. A released one reads as zeros.
+pub type Page = missing | present(List<u8>) | released
+
+const zeros = [u8(0); page_size]
+
+pub type Memory { pub readonly pages: List<Page> }
+
+pub fn Memory.new(page_count: PageCount) -> Memory {
+  Memory { pages: List.filled(page_count, Page.missing) }
+}
+
+pub fn Memory.is_missing(self, page: Size) -> Bool { @pages[page] is :missing }
+
+// Takes in a page from the image, and returns false if it came too late to be wanted.
+pub fn Memory.install(edit self, page: Size, saved: [u8]) -> Bool {
+  require saved.size == page_size
+
+  if not @is_missing(page) { return false }
+  @pages[page] = :present(copy saved)
+  true
+}
+
+pub fn Memory.read(self, page: Size) -> [u8] {
+  match @pages[page] {
+    :present(bytes) => bytes
+    :released => zeros
+    :missing => panic("a page is fetched before it's read")
+  }
+}
+
+pub fn Memory.write(edit self, page: Size, offset: Size, data: [u8]) {
+  require offset + data.size <= page_size
+
+  if @pages[page] is :released { @pages[page] = :present(copy zeros[..]) }
+  :present(bytes) = edit @pages[page] else panic("a page is fetched before it's written")
+  bytes[offset..offset + data.size].copy_from(data)
+}
+
+pub fn Memory.release(edit self, page: Size) { @pages[page] = :released }

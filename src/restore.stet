@@ -1,0 +1,160 @@
+// Replays a start against an image, on a simulated clock.
+//
+// The storage does one read at a time. First it reads the opening batch, and the process resumes.
+// After that, it serves a fault if there is one, and otherwise works through the rest of the image.
+//
+// Each method takes `fetch`, which fills a buffer with the pages in the slots from a given one on.
+
+import crc
+import ./layout { Layout }
+import ./memory { Memory }
+import ./pages { page_size }
+import ./storage { Nanos, Speed, from_micros }
+import ./trace { Event }
+
+// A long read is copied this many pages at a time, so that it doesn't need a buffer as long.
+const buffer_pages = 64
+
+pub type ReadPages = Size where it >= 1
+
+// A read of the slots from `first` up to `end`.
+data Read { first: Size, end: Size, done_at: Nanos }
+
+pub data Stats {
+  batch_wait: Nanos = 0,
+  fault_wait: Nanos = 0,
+  longest_fault: Nanos = 0,
+  faults: Int = 0,
+  dropped_pages: Int = 0,  // These arrived when the process already had them, or had released them.
+  read_checksum: u32 = 0,  // The CRC-32C of all the bytes that the process has read.
+}
+
+pub type Restore {
+  layout: Layout,
+  speed: Speed,
+  background_pages: ReadPages,
+  pub readonly memory: Memory,
+  pub readonly now: Nanos = 0,
+  pub readonly idle_since: Nanos = 0,  // When the storage last finished a read.
+  in_progress: Read? = none,
+  queued_from: Size = 0,  // The background queue holds the slots from this one on.
+  buffer: List<u8> = List.filled(buffer_pages * page_size, u8(0)),
+  pub readonly stats: Stats = Stats {},
+}
+
+// Reads the opening batch, along with the `head_size` bytes of header and table in front of it.
+pub fn Restore.new<E>(
+  take layout: Layout,
+  head_size: Size,
+  speed: Speed,
+  background_pages: ReadPages,
+  fetch: fn(Size, edit [u8]) fails E,
+) -> Restore {
+  memory = Memory(layout.page_count())
+  end = layout.batch_size
+  var restore = Restore { layout, speed, background_pages, memory, queued_from: end }
+  done_at = speed.time_to_read(head_size + end * page_size)
+  restore.deliver(Read { first: 0, end, done_at }, fetch)
+  restore.now = done_at
+  restore.stats.batch_wait = done_at
+  restore
+}
+
+// Runs the process up to an event, and through it. Events have to come in order.
+pub fn Restore.apply<E>(edit self, event: Event, fetch: fn(Size, edit [u8]) fails E) {
+  @run_until(from_micros(event.micros) + @stats.batch_wait + @stats.fault_wait, fetch)
+  for page in event.first_page()..event.end_page() {
+    if event.action is not :release(_) and @memory.is_missing(page) { @fault(page, fetch) }
+    @touch(page, event)
+  }
+}
+
+// Does the part of an event that falls in one page.
+fn Restore.touch(edit self, page: Size, event: Event) {
+  page_start = page * page_size
+  from = max(event.address, page_start)
+  to = min(event.end_address(), page_start + page_size)
+  match event.action {
+    :read(_) => {
+      seen = @memory.read(page)[from - page_start..to - page_start]
+      @stats.read_checksum = crc.crc32c(@stats.read_checksum, seen)
+    }
+    :write(bytes) => {
+      @memory.write(page, from - page_start, bytes[from - event.address..to - event.address])
+    }
+    :release(_) => @memory.release(page)
+  }
+}
+
+// Stops the process until a missing page has arrived. The read in progress can't be interrupted,
+// and may bring the page. If it doesn't, the page is read next.
+fn Restore.fault<E>(edit self, page: Size, fetch: fn(Size, edit [u8]) fails E) {
+  var ready_at = @now
+  if @in_progress.take() is some(read) {
+    @deliver(read, fetch)
+    ready_at = read.done_at
+  }
+
+  if @memory.is_missing(page) {
+    slot = Int(@layout.slot_of[page])
+    ready_at += @speed.time_to_read(page_size)
+    @deliver(Read { first: slot, end: slot + 1, done_at: ready_at }, fetch)
+  }
+
+  wait = ready_at - @now
+  @stats.faults += 1
+  @stats.fault_wait += wait
+  @stats.longest_fault = max(@stats.longest_fault, wait)
+  @now = ready_at
+}
+
+// Lets the background reads go on while the process runs. None begins at `time` itself, because a
+// fault at that very moment goes first.
+fn Restore.run_until<E>(edit self, time: Nanos, fetch: fn(Size, edit [u8]) fails E) {
+  require time >= @now
+
+  loop {
+    if @in_progress is none and @idle_since < time { @in_progress = @next_background_read() }
+    read = @in_progress else break
+    if read.done_at > time { break }
+    @in_progress = none
+    @deliver(read, fetch)
+  }
+
+  @now = time
+}
+
+// Loads what's still missing once the process has answered. This doesn't move `now`.
+pub fn Restore.finish<E>(edit self, fetch: fn(Size, edit [u8]) fails E) {
+  if @in_progress.take() is some(read) { @deliver(read, fetch) }
+  while @next_background_read() is some(read) { @deliver(read, fetch) }
+}
+
+// Takes a read off the background queue. It begins at a missing page, but may span others that
+// aren't missing, since splitting it would pay the latency twice.
+fn Restore.next_background_read(edit self) -> Read? {
+  slot_count = @layout.page_count()
+  while @queued_from < slot_count and not @memory.is_missing(@layout.page_in[@queued_from]) {
+    @queued_from += 1
+  }
+
+  first = @queued_from
+  if first == slot_count { return none }
+  end = min(first + @background_pages, slot_count)
+  @queued_from = end
+  Read { first, end, done_at: @idle_since + @speed.time_to_read((end - first) * page_size) }
+}
+
+// Hands the pages of a finished read to the memory, each at its own address.
+fn Restore.deliver<E>(edit self, read: Read, fetch: fn(Size, edit [u8]) fails E) {
+  for first in read.first..read.end by buffer_pages {
+    count = min(buffer_pages, read.end - first)
+    fetch(first, edit @buffer[..count * page_size])
+    for i in 0..count {
+      saved = @buffer[i * page_size..(i + 1) * page_size]
+      if not @memory.install(@layout.page_in[first + i], saved) { @stats.dropped_pages += 1 }
+    }
+  }
+
+  @idle_since = read.done_at
+}

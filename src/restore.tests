@@ -1,0 +1,82 @@
+import ./helpers { sample_snapshot }
+import ./trace
+
+// A read takes 10 us, and 1 us more for each page.
+const test_speed = Speed { latency: 10us, bytes_per_second: 4_096_000_000 }
+
+// A finished restore, with the first slot and the length of each read, in order.
+data Replayed { restore: Restore, reads: List<(Int, Int)> }
+
+fn replay(in_batch: [Bool], background_pages: ReadPages, events: [Event]) -> Replayed {
+  snapshot = sample_snapshot(in_batch.size)
+  layout = Layout(in_batch)
+  stored = layout.page_in.flat_map(page => copy snapshot[Int(page) * page_size..][..page_size])
+  var reads = List<(Int, Int)>()
+  var restore = Restore(layout, page_size, test_speed, background_pages, (first, edit into) => {
+    serve(stored, first, edit into, edit reads)
+  })
+
+  for event in events {
+    restore.apply(event, (first, edit into) => serve(stored, first, edit into, edit reads))
+  }
+
+  restore.finish((first, edit into) => serve(stored, first, edit into, edit reads))
+  Replayed { restore, reads }
+}
+
+fn serve(stored: [u8], first: Size, edit into: [u8], edit reads: List<(Int, Int)>) {
+  reads.push((first, into.size / page_size))
+  into.copy_from(stored[first * page_size..][..into.size])
+}
+
+// Replays lines against ten pages, of which page 0 is the batch, with background reads of three.
+// The process resumes at 12 us, and a background read takes 13 us.
+fn replay_lines(lines: [Str]) -> Replayed {
+  var parser = trace.Parser(10)
+  replay(List.filled_by(10, page => page == 0), 3, lines.filter_map(line => parser.parse(line)))
+}
+
+test "a page in the batch needs no fault" {
+  Replayed { restore, reads } = replay_lines(["5 read 0 4096"])
+  expect restore.stats.faults == 0 and restore.now == 17_000
+  expect reads == [(0, 1), (1, 3), (4, 3), (7, 3)] and restore.idle_since == 51_000
+}
+
+test "a fault waits for the read in progress, and then goes ahead of the queue" {
+  Replayed { restore, reads } = replay_lines(["5 read 0x9000 1"])
+  expect reads == [(0, 1), (1, 3), (9, 1), (4, 3), (7, 3)]
+  expect restore.stats.fault_wait == 8000 + 11_000
+}
+
+test "a fault wins a tie with a background read" {
+  expect replay_lines(["0 read 0x8000 0x2000"]).reads[..4] == [(0, 1), (8, 1), (9, 1), (1, 3)]
+  expect replay_lines(["13 read 0x9000 1"]).reads[..4] == [(0, 1), (1, 3), (9, 1), (4, 3)]
+}
+
+test "a page that's on its way isn't read twice" {
+  Replayed { restore, reads } = replay_lines(["5 read 0x2000 1"])
+  expect reads == [(0, 1), (1, 3), (4, 3), (7, 3)] and restore.stats.fault_wait == 8000
+}
+
+test "a background read doesn't undo a write" {
+  restore = replay_lines(["0 write 0x5000 00ff"]).restore
+  expect restore.memory.read(5)[..3] == [0, 255, 36] and restore.stats.dropped_pages == 1
+}
+
+test "a page that's released on its way stays released" {
+  restore = replay_lines(["5 release 0x1000 0x1000", "6 write 0x1001 ff"]).restore
+  expect restore.memory.read(1)[..3] == [0, 255, 0]
+  expect restore.stats.dropped_pages == 1 and restore.stats.faults == 0
+}
+
+test "nothing more is read once every page is there or released" {
+  expect replay_lines(["0 release 0x1000 0x9000", "99 read 0 0xa000"]).reads == [(0, 1)]
+}
+
+test "reads that are longer than the buffer arrive whole" {
+  restore = replay(List.filled_by(300, page => page % 2 == 1), 140, []).restore
+  snapshot = sample_snapshot(300)
+  for page in 0..300 {
+    expect restore.memory.read(page) == snapshot[page * page_size..][..page_size]
+  }
+}
