@@ -80,3 +80,117 @@ test "reads that are longer than the buffer arrive whole" {
     expect restore.memory.read(page) == snapshot[page * page_size..][..page_size]
   }
 }
+
+// Few pages and short pauses, so that faults, writes and background reads often meet.
+const model_pages = 12
+type ModelPage = Int where 0 <= it < model_pages
+type Pause = Int where 0 <= it <= 15
+type SmallRead = Int where 1 <= it <= 5
+type Verb = read | write | release
+data Step { pause: Pause, verb: Verb, page: ModelPage, spills_over: Bool, byte: u8 }
+
+fn events_of(steps: [Step]) -> List<Event> {
+  var events = List<Event>(), micros = 0
+  for step in steps {
+    micros += step.pause
+    more = Int(step.spills_over and step.page < model_pages - 1)
+    end = (step.page + 1) * page_size
+    events.push(match step.verb {
+      :read => Event { micros, address: end - 3, action: :read(3 + more) }
+      :write => Event { micros, address: end - 2, action: :write(List.filled(2 + more, step.byte)) }
+      :release => Event { micros, address: end - page_size, action: :release(page_size << more) }
+    })
+  }
+
+  events
+}
+
+test "the process sees what it would if everything had been loaded first" (
+  in_batch: [Bool; model_pages],
+  background_pages: SmallRead,
+  steps: List<Step>,
+) {
+  events = events_of(steps)
+  var flat = sample_snapshot(model_pages), seen = List<u8>()
+  for event in events {
+    match event.action {
+      :read(size) => seen.extend(flat[event.address..][..size])
+      :write(bytes) => flat[event.address..event.address + bytes.size].copy_from(bytes)
+      :release(size) => flat[event.address..event.address + size].fill(0)
+    }
+  }
+
+  restore = replay(in_batch, background_pages, events).restore
+  expect restore.stats.read_checksum == crc.crc32c(0, seen)
+  for page in 0..model_pages {
+    expect restore.memory.read(page) == flat[page * page_size..][..page_size]
+  }
+}
+
+// A plain version of the storage, which moves a microsecond at a time and keeps a real queue.
+data Model {
+  order: List<Int>,  // The pages, as the image has them.
+  queue: List<Int>,
+  background_pages: Int,
+  settled: Set<Int> = Set(),  // The pages that have arrived or been released.
+  reading: List<Int> = [],
+  micros_left: Int = 0,
+  clock: Int = 0,
+  reads: List<(Int, Int)> = [],
+}
+
+fn Model.begin(edit self, take pages: List<Int>) {
+  @reads.push((@order.find(pages[0]) else panic("every page is in the image"), pages.size))
+  @micros_left = 10 + pages.size
+  @reading = pages
+}
+
+fn Model.tick(edit self, fault: Int?) {
+  if @reading.is_empty() {
+    while @queue.first() is some(page) and @settled.has(page) { _ = @queue.remove(0) }
+    if fault is some(page) {
+      @begin([page])
+    } else if not @queue.is_empty() {
+      @begin(copy @queue.first_items(@background_pages))
+      @queue.remove_range(0, @reading.size)
+    }
+  }
+
+  @clock += 1
+  @micros_left -= 1
+  if @micros_left == 0 { @settled.extend(replace(edit @reading, [])) }
+}
+
+test "the reads and the waits match a plain version" (
+  in_batch: [Bool; model_pages],
+  background_pages: SmallRead,
+  steps: List<Step>,
+) {
+  all_pages = List.filled_by(model_pages, page => page)
+  batch = all_pages.filter(page => in_batch[page])
+  queue = all_pages.filter(page => not in_batch[page])
+  var model = Model { order: batch + queue, queue, background_pages, clock: 11 + batch.size }
+  model.settled.extend(batch)
+  if not batch.is_empty() { model.reads.push((0, batch.size)) }
+
+  var waits = List<Int>()
+  for step in steps {
+    for _ in 0..step.pause { model.tick(none) }
+    for page in step.page..min(step.page + 1 + Int(step.spills_over), model_pages) {
+      if step.verb is :release { model.settled.add(page) }
+      began = model.clock
+      while not model.settled.has(page) { model.tick(page) }
+      if model.clock > began { waits.push(model.clock - began) }
+    }
+  }
+
+  answered_at = model.clock
+  while not model.queue.is_empty() { model.tick(none) }
+
+  Replayed { restore, reads } = replay(in_batch, background_pages, events_of(steps))
+  expect reads == model.reads
+  expect restore.now == answered_at * 1000
+  expect restore.stats.faults == waits.size
+  expect restore.stats.fault_wait == waits.sum() * 1000
+  expect restore.stats.longest_fault == (waits.max() else 0) * 1000
+}
