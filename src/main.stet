@@ -6,13 +6,19 @@ import system
 import ./batch { MinStarts, Tally }
 import ./byte_size { ByteSize }
 import ./image
+import ./memory { Memory }
 import ./pages { PageCount, page_size }
 import ./report
+import ./restore { Restore }
+import ./storage { Speed }
 import ./trace { Event }
 
 // Starts a saved process before its memory has loaded.
 type Command =
-  | pack(snapshot: cli.File, traces: Traces, PackOptions)  // put the most needed pages first
+  // put the most needed pages first
+  | pack(snapshot: cli.File, traces: Traces, PackOptions)
+  // replay a start, and report its waits
+  | restore(image: cli.File, trace: cli.File, RestoreOptions)
 
 type Traces = List<cli.File> where it.size > 0
 
@@ -22,17 +28,30 @@ data PackOptions {
   min_starts: MinStarts = 1,                        // leave out pages that fewer starts needed
 }
 
+data RestoreOptions {
+  out: cli.File?,  // where to save the memory, once all of it has loaded
+  latency: Latency = 100us,  // the storage's delay for each read
+  bandwidth: Bandwidth = ByteSize { bytes: 500 << 20 },  // how much the storage reads in a second
+  read_size: ReadSize = ByteSize { bytes: 128 << 10 },  // the most that one background read fetches
+}
+
+type Latency = Duration where it >= 0s, "can't be negative"
+type Bandwidth = ByteSize where it.bytes > 0, "can't be zero"
+type ReadSize = ByteSize where it.bytes >= page_size, "has to be at least a page, which is 4K"
+
 Command is cli.Cli
 PackOptions is cli.Cli { out as "-o --out IMAGE", budget as "--budget SIZE" }
+
+RestoreOptions is cli.Cli {
+  out as "-o --out MEMORY", bandwidth as "--bandwidth SIZE", read_size as "--read-size SIZE"
+}
 
 // `place` is a file's name, with the line's number if it has lines.
 type BadInput { place: Text, message: Text }
 type OutputIsInput {}
 
 fn pack(snapshot_file: cli.File, traces: [cli.File], options: PackOptions) -> Text {
-  out = options.out.path()
-  refuse_to_overwrite(snapshot_file, out)
-  for file in traces { refuse_to_overwrite(file, out) }
+  refuse_to_overwrite([snapshot_file] + traces, options.out)
 
   snapshot = io.open(snapshot_file.path())
   page_count = image.count_pages(snapshot) catch image.Problem(problem) {
@@ -46,12 +65,50 @@ fn pack(snapshot_file: cli.File, traces: [cli.File], options: PackOptions) -> Te
   }
 
   in_batch = batch.choose(tally.needed_by, options.budget.bytes / page_size, options.min_starts)
-  io.save_with(out, add => snapshot.fail_if_changed(() => image.write(snapshot, in_batch, add)))
+  io.save_with(options.out.path(), add => {
+    snapshot.fail_if_changed(() => image.write(snapshot, in_batch, add))
+  })
+
   report.of_pack(tally, in_batch)
 }
 
-fn refuse_to_overwrite(input: cli.File, out: Path) {
-  if io.is_same_file(input.path(), out) { fail OutputIsInput {} }
+fn replay(image_file: cli.File, trace_file: cli.File, options: RestoreOptions) -> Text {
+  if options.out is some(out) { refuse_to_overwrite([image_file, trace_file], out) }
+
+  source = image.open(io.open(image_file.path())) catch image.Problem(problem) {
+    fail BadInput { place: "{image_file}", message: problem.message }
+  }
+
+  speed = Speed { latency: options.latency, bytes_per_second: options.bandwidth.bytes }
+  background_pages = options.read_size.bytes / page_size
+  var restore = Restore(
+    source.layout,
+    source.head_size,
+    speed,
+    background_pages,
+    (slot, edit into) => source.read_slots(slot, edit into),
+  )
+
+  page_count = source.layout.page_count()
+  each_event(trace_file, page_count, event => {
+    restore.apply(event, (slot, edit into) => source.read_slots(slot, edit into))
+  })
+
+  restore.finish((slot, edit into) => source.read_slots(slot, edit into))
+  if options.out is some(out) { save_memory(restore.memory, out.path()) }
+
+  // Loading everything first takes one read, of a snapshot that needs no header or table.
+  report.of_restore(restore, speed.time_to_read(page_count * page_size))
+}
+
+fn save_memory(memory: Memory, path: Path) {
+  io.save_with(path, add => {
+    for page in 0..memory.pages.size { add(memory.read(page)) }
+  })
+}
+
+fn refuse_to_overwrite(inputs: [cli.File], out: cli.File) {
+  if inputs.any(input => io.is_same_file(input.path(), out.path())) { fail OutputIsInput {} }
 }
 
 // Reads a trace a line at a time, so that its length doesn't matter.
@@ -70,6 +127,7 @@ fn each_event<E>(file: cli.File, page_count: PageCount, handle: fn(Event) fails 
 fn run(command: Command) -> Text {
   match command {
     :pack(snapshot, traces, options) => pack(snapshot, traces, options)
+    :restore(image_file, trace_file, options) => replay(image_file, trace_file, options)
   }
 }
 

@@ -1,9 +1,12 @@
 // The text that each command prints.
 
+import unicode
 import ./address_table
 import ./batch { Tally }
 import ./byte_size { ByteSize }
 import ./pages { page_size }
+import ./restore { Restore }
+import ./storage { Nanos }
 
 pub fn of_pack(tally: Tally, in_batch: [Bool]) -> Text {
   var chosen = 0, needed = 0, all_needs = 0, met_needs = 0
@@ -29,6 +32,46 @@ pub fn of_pack(tally: Tally, in_batch: [Bool]) -> Text {
 
   lines.join("\n")
 }
+
+// Compares a finished restore with one that waits `eager_wait` for all of its memory, and no more.
+pub fn of_restore(restore: Restore, eager_wait: Nanos) -> Text {
+  stats = restore.stats
+  lazy_wait = stats.batch_wait + stats.fault_wait
+  running = restore.now - lazy_wait
+  rows: List<List<Text>> = [
+    ["", "load first", "lazy"],
+    ["wait to resume", millis(eager_wait), millis(stats.batch_wait)],
+    ["wait on faults", millis(0), millis(stats.fault_wait)],
+    ["total wait", millis(eager_wait), millis(lazy_wait)],
+    ["first answer at", millis(eager_wait + running), millis(restore.now)],
+    ["last read ends at", millis(eager_wait), millis(restore.idle_since)],
+  ]
+
+  """
+    {unicode.format_table(rows, [:left, :right, :right])}
+    {verdict(lazy_wait, eager_wait)}
+    faults: {stats.faults}, and the longest took {millis(stats.longest_fault)}
+    late pages dropped: {stats.dropped_pages}
+    checksum of the bytes that the process read: {Int(stats.read_checksum).hex(8)}
+    """
+}
+
+fn verdict(lazy_wait: Nanos, eager_wait: Nanos) -> Text {
+  if lazy_wait < eager_wait {
+    saved = eager_wait - lazy_wait
+    "The lazy restore saved {millis(saved)}, or {percent(saved, eager_wait)} of the wait."
+  } else {
+    "The lazy restore saved nothing, and waited {millis(lazy_wait - eager_wait)} longer."
+  }
+}
+
+// Rounds to the nearest microsecond.
+fn millis(time: Nanos) -> Text {
+  micros = (time + 500) / 1000
+  "{micros / 1000}.{Int(micros % 1000).zero_pad(3)} ms"
+}
+
+expect millis(1_004_499) == "1.004 ms" and millis(999_500) == "1.000 ms"
 
 fn amount(pages: Int) -> Text {
   "{pages.with_noun("page", "pages")} ({ByteSize { bytes: pages * page_size }})"

@@ -8,3 +8,6 @@ echo '0 read 0x3000 4096' > start.trace
 
 # The page that was read comes right after the header.
 cmp -n 4096 -i 4096:12288 image snapshot
+
+"$PROGRAM" restore image start.trace --out memory
+cmp memory snapshot
