@@ -35,10 +35,43 @@ pub fn Tally.note(edit self, event: Event) {
 // Says for each page whether it's in a batch that has room for this many pages. Lower addresses win
 // a tie, which tends to keep neighbors together, and so the table short.
 pub fn choose(needed_by: [u32], room: Size, min_starts: MinStarts) -> List<Bool> {
+  claim result.size == needed_by.size
+  claim result.count(is_chosen => is_chosen) <= room
+  claim every page in 0..result.size {
+    if result[page] { needed_by[page] >= min_starts }
+  }
+
+  // No page is left out for one that fewer starts needed, or while there's room for it.
+  claim every chosen in 0..result.size {
+    every other in 0..result.size {
+      if result[chosen] and not result[other] { needed_by[chosen] >= needed_by[other] }
+    }
+  }
+
+  claim every page in 0..result.size {
+    if not result[page] and needed_by[page] >= min_starts {
+      result.count(is_chosen => is_chosen) == room
+    }
+  }
+
   cutoff = find_cutoff(needed_by, room, min_starts - 1)
   var spare = if cutoff >= min_starts { room - count_above(needed_by, cutoff) } else { 0 }
   var in_batch = List<Bool>()
-  for starts in needed_by {
+  spec spare_at_first = spare
+  for page, starts in needed_by {
+    invariant in_batch.size == page and 0 <= spare <= spare_at_first
+    invariant in_batch.count(is_chosen => is_chosen)
+      == count_above(needed_by[..page], cutoff) + spare_at_first - spare
+    invariant spare_at_first - spare
+      == min(spare_at_first, needed_by[..page].count(n => n == cutoff))
+    invariant every done in 0..page {
+      if in_batch[done] {
+        needed_by[done] >= max(cutoff, min_starts)
+      } else {
+        needed_by[done] < cutoff or (needed_by[done] == cutoff and spare == 0)
+      }
+    }
+
     wins_tie = starts == cutoff and spare > 0
     if wins_tie { spare -= 1 }
     in_batch.push(starts > cutoff or wins_tie)
@@ -50,9 +83,15 @@ pub fn choose(needed_by: [u32], room: Size, min_starts: MinStarts) -> List<Bool>
 // Returns the lowest count, from `lowest` up, such that all of the pages above it fit. A few passes
 // over the counts find it, so nothing has to be sorted.
 fn find_cutoff(needed_by: [u32], room: Size, lowest: u32) -> u32 {
+  claim result >= lowest and count_above(needed_by, result) <= room
+  claim result == lowest or count_above(needed_by, result - 1) > room
+
   var low = lowest, high = lowest
   for starts in needed_by { high = max(high, starts) }
   while low < high {
+    invariant lowest <= low <= high and count_above(needed_by, high) <= room
+    invariant low == lowest or count_above(needed_by, low - 1) > room
+
     middle = low + (high - low) / 2
     if count_above(needed_by, middle) <= room { high = middle } else { low = middle + 1 }
   }
