@@ -8,6 +8,18 @@ pub type Page = missing | present(List<u8>) | released
 const zeros = [u8(0); page_size]
 
 pub type Memory { pub readonly pages: List<Page> }
+  // Only the process itself can alter a page that it has, or has released.
+  claim every method except [write, release] { only_fills_gaps(old @pages, @pages) }
+
+// Whether every page that wasn't missing is just as it was.
+pub spec fn only_fills_gaps(was: [Page], now: [Page]) -> Bool {
+  now.size == was.size
+    and every page in 0..was.size { was[page] is :missing or now[page] == was[page] }
+}
+
+spec fn same_but_for(page: Int, was: [Page], now: [Page]) -> Bool {
+  now.size == was.size and every other in 0..was.size { other == page or now[other] == was[other] }
+}
 
 pub fn Memory.new(page_count: PageCount) -> Memory {
   Memory { pages: List.filled(page_count, Page.missing) }
@@ -18,6 +30,9 @@ pub fn Memory.is_missing(self, page: Size) -> Bool { @pages[page] is :missing }
 // Takes in a page from the image, and returns false if it came too late to be wanted.
 pub fn Memory.install(edit self, page: Size, saved: [u8]) -> Bool {
   require saved.size == page_size
+  claim result == (old @pages[page] is :missing)
+  claim if result { @pages[page] is :present(bytes) and bytes == saved }
+  claim same_but_for(page, old @pages, @pages)
 
   if not @is_missing(page) { return false }
   @pages[page] = :present(copy saved)
@@ -34,10 +49,16 @@ pub fn Memory.read(self, page: Size) -> [u8] {
 
 pub fn Memory.write(edit self, page: Size, offset: Size, data: [u8]) {
   require offset + data.size <= page_size
+  claim @pages[page] is :present(bytes) and bytes[offset..offset + data.size] == data
+  claim same_but_for(page, old @pages, @pages)
 
   if @pages[page] is :released { @pages[page] = :present(copy zeros[..]) }
   :present(bytes) = edit @pages[page] else panic("a page is fetched before it's written")
   bytes[offset..offset + data.size].copy_from(data)
 }
 
-pub fn Memory.release(edit self, page: Size) { @pages[page] = :released }
+pub fn Memory.release(edit self, page: Size) {
+  claim @pages[page] is :released and same_but_for(page, old @pages, @pages)
+
+  @pages[page] = :released
+}

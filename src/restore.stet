@@ -7,7 +7,7 @@
 
 import crc
 import ./layout { Layout }
-import ./memory { Memory }
+import ./memory { Memory, only_fills_gaps }
 import ./pages { page_size }
 import ./storage { Nanos, Speed, from_micros }
 import ./trace { Event }
@@ -62,11 +62,23 @@ pub fn Restore.new<E>(
 
 // Runs the process up to an event, and through it. Events have to come in order.
 pub fn Restore.apply<E>(edit self, event: Event, fetch: fn(Size, edit [u8]) fails E) {
+  // Whatever arrives meanwhile, a page that isn't missing only changes if the event changes it.
+  claim @memory.pages.size == old @memory.pages.size
+  claim every page, was in old @memory.pages {
+    was is :missing or changes(event, page) or @memory.pages[page] == was
+  }
+
   @run_until(from_micros(event.micros) + @stats.batch_wait + @stats.fault_wait, fetch)
   for page in event.first_page()..event.end_page() {
     if event.action is not :release(_) and @memory.is_missing(page) { @fault(page, fetch) }
     @touch(page, event)
   }
+}
+
+spec fn changes(event: Event, page: Int) -> Bool {
+  event.action is not :read(_)
+    and event.address < (page + 1) * page_size
+    and page * page_size < event.end_address()
 }
 
 // Does the part of an event that falls in one page.
@@ -89,6 +101,8 @@ fn Restore.touch(edit self, page: Size, event: Event) {
 // Stops the process until a missing page has arrived. The read in progress can't be interrupted,
 // and may bring the page. If it doesn't, the page is read next.
 fn Restore.fault<E>(edit self, page: Size, fetch: fn(Size, edit [u8]) fails E) {
+  claim only_fills_gaps(old @memory.pages, @memory.pages)
+
   var ready_at = @now
   if @in_progress.take() is some(read) {
     @deliver(read, fetch)
@@ -112,6 +126,7 @@ fn Restore.fault<E>(edit self, page: Size, fetch: fn(Size, edit [u8]) fails E) {
 // fault at that very moment goes first.
 fn Restore.run_until<E>(edit self, time: Nanos, fetch: fn(Size, edit [u8]) fails E) {
   require time >= @now
+  claim only_fills_gaps(old @memory.pages, @memory.pages)
 
   loop {
     if @in_progress is none and @idle_since < time { @in_progress = @next_background_read() }
@@ -126,6 +141,8 @@ fn Restore.run_until<E>(edit self, time: Nanos, fetch: fn(Size, edit [u8]) fails
 
 // Loads what's still missing once the process has answered. This doesn't move `now`.
 pub fn Restore.finish<E>(edit self, fetch: fn(Size, edit [u8]) fails E) {
+  claim only_fills_gaps(old @memory.pages, @memory.pages)
+
   if @in_progress.take() is some(read) { @deliver(read, fetch) }
   while @next_background_read() is some(read) { @deliver(read, fetch) }
 }
@@ -147,6 +164,8 @@ fn Restore.next_background_read(edit self) -> Read? {
 
 // Hands the pages of a finished read to the memory, each at its own address.
 fn Restore.deliver<E>(edit self, read: Read, fetch: fn(Size, edit [u8]) fails E) {
+  claim only_fills_gaps(old @memory.pages, @memory.pages)
+
   for first in read.first..read.end by buffer_pages {
     count = min(buffer_pages, read.end - first)
     fetch(first, edit @buffer[..count * page_size])
