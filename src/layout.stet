@@ -8,21 +8,31 @@ pub type Layout {
   pub readonly page_in: List<u32>,  // By slot.
   pub readonly slot_of: List<u32>,  // By page.
 } where batch_size <= page_in.size and page_in.size == slot_of.size and page_in.size < 1 << 32
+  // Every page has a slot, and that slot leads back to it.
+  claim every page, slot in @slot_of { slot < @page_in.size and @page_in[slot] == page }
 
 pub fn Layout.new(in_batch: [Bool]) -> Layout {
   require in_batch.size < 1 << 32
+  claim result.slot_of.size == in_batch.size
+  claim every page, slot in result.slot_of { (slot < result.batch_size) == in_batch[page] }
 
-  var page_in = List<u32>(), slot_of = List.filled(in_batch.size, u32(0))
+  batch_size = in_batch.count(is_chosen => is_chosen)
+  var page_in = List.filled(in_batch.size, u32(0)), slot_of = List<u32>()
+  var chosen = 0, others = 0
   for page, is_chosen in in_batch {
-    if is_chosen { page_in.push(u32(page)) }
+    invariant slot_of.size == page and page_in.size == in_batch.size
+    invariant chosen == in_batch[..page].count(is_in => is_in) and others == page - chosen
+    invariant every done, at in slot_of {
+      (if in_batch[done] { at < chosen } else { batch_size <= at < batch_size + others })
+        and page_in[at] == done
+    }
+
+    slot = if is_chosen { chosen } else { batch_size + others }
+    if is_chosen { chosen += 1 } else { others += 1 }
+    page_in[slot] = u32(page)
+    slot_of.push(u32(slot))
   }
 
-  batch_size = page_in.size
-  for page, is_chosen in in_batch {
-    if not is_chosen { page_in.push(u32(page)) }
-  }
-
-  for slot, page in page_in { slot_of[page] = u32(slot) }
   Layout { batch_size, page_in, slot_of }
 }
 

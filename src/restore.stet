@@ -101,6 +101,19 @@ fn Restore.touch(edit self, page: Size, event: Event) {
 // Stops the process until a missing page has arrived. The read in progress can't be interrupted,
 // and may bring the page. If it doesn't, the page is read next.
 fn Restore.fault<E>(edit self, page: Size, fetch: fn(Size, edit [u8]) fails E) {
+  // Nothing is taken off the background queue, and nothing else is read in the meantime.
+  claim @queued_from == old @queued_from
+  claim before Restore.deliver(_, read, _) {
+    read == old @in_progress
+      or (read.first == old @layout.slot_of[page] and read.end == read.first + 1)
+  }
+
+  // However long the queue is, the process gets its page within one more read of a single page.
+  claim if succeeds {
+    not @memory.is_missing(page)
+      and @now <= old (@in_progress?.done_at else @now) + @speed.time_to_read(page_size)
+  }
+
   claim only_fills_gaps(old @memory.pages, @memory.pages)
 
   var ready_at = @now
@@ -164,16 +177,30 @@ fn Restore.next_background_read(edit self) -> Read? {
 
 // Hands the pages of a finished read to the memory, each at its own address.
 fn Restore.deliver<E>(edit self, read: Read, fetch: fn(Size, edit [u8]) fails E) {
+  claim if succeeds { @has_slots(read.first, read.end) }
   claim only_fills_gaps(old @memory.pages, @memory.pages)
 
   for first in read.first..read.end by buffer_pages {
+    invariant @has_slots(read.first, min(first, read.end))
+
     count = min(buffer_pages, read.end - first)
     fetch(first, edit @buffer[..count * page_size])
     for i in 0..count {
+      invariant @has_slots(read.first, first + i)
+
       saved = @buffer[i * page_size..(i + 1) * page_size]
       if not @memory.install(@layout.page_in[first + i], saved) { @stats.dropped_pages += 1 }
     }
   }
 
   @idle_since = read.done_at
+}
+
+// Whether no page in the slots from `first` up to `end` is missing.
+spec fn Restore.has_slots(self, first: Int, end: Int) -> Bool {
+  every slot, page in @layout.page_in {
+    if first <= slot < end {
+      page < @memory.pages.size and @memory.pages[page] is not :missing
+    }
+  }
 }
