@@ -19,6 +19,17 @@ pub ByteSize is Shown {
   }
 }
 
+// Uses the largest unit that there's a whole one of, which is easier to read than the exact amount.
+pub fn ByteSize.rounded(self) -> Text {
+  var amount = F64(@bytes), unit = 0
+  while amount >= 1024.0 and unit < units.size - 1 {
+    amount /= 1024.0
+    unit += 1
+  }
+
+  "{amount.to_fixed(1).trim_suffix(".0")} {units[unit]}"
+}
+
 pub ByteSize is FromText {
   misfit = "expected a size, such as 4096, 64K or 1.5G"
 
@@ -29,6 +40,8 @@ pub ByteSize is FromText {
 
 expect ByteSize.read("1.5M") == ByteSize { bytes: 1_572_864 }
 expect "{ByteSize { bytes: 1_572_864 }}" == "1536 KiB"
+expect ByteSize { bytes: 213_086_208 }.rounded() == "203.2 MiB"
+expect ByteSize { bytes: 1020 }.rounded() == "1020 B"
 expect ByteSize.read("-1") is none
 
 test "a size reads back from its text" (amount: u32, unit: u8) {

@@ -19,7 +19,7 @@ pub fn of_pack(tally: Tally, in_batch: [Bool]) -> Text {
     }
   }
 
-  table_size = ByteSize { bytes: address_table.encode(in_batch).size }
+  table_size = ByteSize { bytes: address_table.encode(in_batch).size }.rounded()
   var lines: List<Text> = [
     "snapshot       {amount(in_batch.size)}",
     "needed         {amount(needed)}, over {Int(tally.starts).with_noun("start", "starts")}",
@@ -74,7 +74,7 @@ fn millis(time: Nanos) -> Text {
 expect millis(1_004_499) == "1.004 ms" and millis(999_500) == "1.000 ms"
 
 fn amount(pages: Int) -> Text {
-  "{pages.with_noun("page", "pages")} ({ByteSize { bytes: pages * page_size }})"
+  "{pages.with_noun("page", "pages")} ({ByteSize { bytes: pages * page_size }.rounded()})"
 }
 
 // Rounds down, so that 100% means all of it.
