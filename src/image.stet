@@ -22,6 +22,7 @@ const table_at = 24
 const copy_buffer_pages = 256
 
 pub table Problem | message: Str {
+  not_a_file      | "a snapshot has to be a regular file"
   partial_page    | "a snapshot's size has to be a multiple of 4096 bytes"
   too_large       | "a snapshot has to be smaller than 16 TiB"
   not_an_image    | "this isn't an image made by `pack`"
@@ -31,6 +32,7 @@ pub table Problem | message: Str {
 
 // Returns how many pages a snapshot has. It's a plain dump of memory, starting at address 0.
 pub fn count_pages(snapshot: io.File) -> PageCount {
+  if snapshot.stat().kind is not :file { fail Problem.not_a_file }
   size = snapshot.size()
   if size % page_size != 0 { fail Problem.partial_page }
   PageCount.of(size / page_size) else fail Problem.too_large

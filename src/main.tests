@@ -53,6 +53,7 @@ test "pack refuses bad input, and writes nothing" with scenarios {
       == refusal(1, "far:2: this goes past the end of the snapshot")
     expect run_command("pack a a -o image")
       == refusal(1, "a: a snapshot's size has to be a multiple of 4096 bytes")
+    expect run_command("pack . a -o image") == refusal(1, ".: a snapshot has to be a regular file")
     expect run_command("pack snap x -o image") == refusal(2, "x: no such file or folder")
     expect run_command("pack snap a -o {each("./snap", "a")}")
       == refusal(2, "--out is one of the inputs")
