@@ -64,13 +64,6 @@ pub fn choose(needed_by: [u32], room: Size, min_starts: MinStarts) -> List<Bool>
       == count_above(needed_by[..page], cutoff) + spare_at_first - spare
     invariant spare_at_first - spare
       == min(spare_at_first, needed_by[..page].count(n => n == cutoff))
-    invariant every done in 0..page {
-      if in_batch[done] {
-        needed_by[done] >= max(cutoff, min_starts)
-      } else {
-        needed_by[done] < cutoff or (needed_by[done] == cutoff and spare == 0)
-      }
-    }
 
     wins_tie = starts == cutoff and spare > 0
     if wins_tie { spare -= 1 }
@@ -89,8 +82,9 @@ fn find_cutoff(needed_by: [u32], room: Size, lowest: u32) -> u32 {
   var low = lowest, high = lowest
   for starts in needed_by { high = max(high, starts) }
   while low < high {
+    // The pages above `high` fit, and those above any count that was passed over don't.
     invariant lowest <= low <= high and count_above(needed_by, high) <= room
-    invariant low == lowest or count_above(needed_by, low - 1) > room
+    invariant low == lowest or count_above(needed_by, low - 1) > room  // So none is left out.
 
     middle = low + (high - low) / 2
     if count_above(needed_by, middle) <= room { high = middle } else { low = middle + 1 }

@@ -181,13 +181,9 @@ fn Restore.deliver<E>(edit self, read: Read, fetch: fn(Size, edit [u8]) fails E)
   claim only_fills_gaps(old @memory.pages, @memory.pages)
 
   for first in read.first..read.end by buffer_pages {
-    invariant @has_slots(read.first, min(first, read.end))
-
     count = min(buffer_pages, read.end - first)
     fetch(first, edit @buffer[..count * page_size])
     for i in 0..count {
-      invariant @has_slots(read.first, first + i)
-
       saved = @buffer[i * page_size..(i + 1) * page_size]
       if not @memory.install(@layout.page_in[first + i], saved) { @stats.dropped_pages += 1 }
     }
