@@ -11,3 +11,17 @@
 3. The opening batch fits my budget, and no page is left out of it for one that fewer starts needed, or while there's room.
 4. Every page comes back at its own address: my process reads, and ends up with, the same bytes as if everything had been loaded first.
 5. An image with a damaged table is refused, and a pack that fails leaves my files as they were.
+
+## Other rules
+- A start needs a page if it reads or writes it before releasing it. It counts once, however often it does.
+- Among pages that as many starts needed, lower addresses go in the batch first.
+- The budget counts only pages, and not the header or the table. It and `--read-size` are rounded down to whole pages.
+- Sizes are powers of 1,024, so 1K and 1KB are both 1,024 bytes.
+- The process has one thread, and the storage does one read at a time. A read takes the latency, plus its size over the bandwidth.
+- The header, the table and the batch are one read. So is loading everything first, which pays for no header or table.
+- A fault fetches one page. A write to a missing page faults even if it covers the whole page, and a release never does.
+- Background reads go through the image in order. Each begins at a missing page, and any page in it that isn't missing when it arrives is dropped and counted as late.
+- The process answers at its trace's last event. The background reads then go on until no page is missing.
+- A trace's times can't go back, and its sizes can't be zero or reach past the snapshot. The first bad line stops the command, and nothing is written.
+- A snapshot has to be a regular file of whole pages, and smaller than 16 TiB.
+- `--out` replaces a file that's already there, unless that's one of the inputs.
