@@ -1,11 +1,23 @@
+import random
 import ./pages { page_size }
 
-// Returns a snapshot whose pages all differ, and have no zeros in them.
+// A prime, so that no two pages of a sample begin at the same place in the noise.
+const noise_period = 65_521
+const noise = make_noise(2 * noise_period)
+
+fn make_noise(size: Size) -> List<u8> {
+  var rng = random.new(1)
+  List.filled_by(size, _ => u8(1 + rng.below(255)))
+}
+
+// Returns bytes that have no zeros and no pattern, so that a slip in an offset shows.
+pub fn sample_bytes(seed: Size, size: Size) -> [u8] { noise[seed % noise_period..][..size] }
+
+// Returns a snapshot whose pages all differ.
 pub fn sample_snapshot(page_count: Size) -> List<u8> {
   var snapshot = List<u8>()
   for page in 0..page_count {
-    snapshot.extend([u8(1 + page / 255), u8(1 + page % 255)])
-    snapshot.grow_by(page_size - 2, u8(1 + page * 7 % 255))
+    snapshot.extend(sample_bytes(page * (page_size + 1001), page_size))
   }
 
   snapshot

@@ -80,7 +80,10 @@ test "restore reports the waits and saves the memory, as worked by hand" with sc
       "c",
       "0 read 0x2000 3\n100 release 0x1000 0x1000\n500 write 0x7001 abcd\n750 read 0x7000 4",
     )
-    checksum = crc.crc32c(0, [1, 3, 15, 1, 0xab, 0xcd, 50])
+    var expected = sample_snapshot(8)
+    expected[0x1000..0x2000].fill(0)
+    expected[0x7001..0x7003].copy_from([0xab, 0xcd])
+    checksum = crc.crc32c(0, concat([expected[0x2000..0x2003], expected[0x7000..0x7004]]))
     expect run_command("restore image c -o memory {slow_storage}") == CommandResult {
       stdout: """
                            load first       lazy
@@ -98,9 +101,6 @@ test "restore reports the waits and saves the memory, as worked by hand" with sc
         """,
     }
 
-    var expected = sample_snapshot(8)
-    expected[0x1000..0x2000].fill(0)
-    expected[0x7001..0x7003].copy_from([0xab, 0xcd])
     expect read_file_bytes("memory") == expected
   })
 }

@@ -1,4 +1,4 @@
-import ./helpers { sample_snapshot }
+import ./helpers { sample_bytes, sample_snapshot }
 import ./trace
 
 // A read takes 10 us, and 1 us more for each page.
@@ -60,7 +60,8 @@ test "a page that's on its way isn't read twice" {
 
 test "a background read doesn't undo a write" {
   restore = replay_lines(["0 write 0x5000 00ff"]).restore
-  expect restore.memory.read(5)[..3] == [0, 255, 36] and restore.stats.dropped_pages == 1
+  expect restore.memory.read(5) == concat([[0, 255], sample_snapshot(6)[0x5002..]])
+  expect restore.stats.dropped_pages == 1
 }
 
 test "a page that's released on its way stays released" {
@@ -87,18 +88,40 @@ type ModelPage = Int where 0 <= it < model_pages
 type Pause = Int where 0 <= it <= 15
 type SmallRead = Int where 1 <= it <= 5
 type Verb = read | write | release
-data Step { pause: Pause, verb: Verb, page: ModelPage, spills_over: Bool, byte: u8 }
+type Offset = Int where 0 <= it < page_size
+
+// The longer steps have whole pages in their middle.
+table Reach  | more_pages: Size {
+  same_page  | 0
+  next_page  | 1
+  third_page | 2
+  fifth_page | 4
+}
+
+// A read or a write runs from `offset` in its first page to `last_offset` in its last.
+data Step {
+  pause: Pause,
+  verb: Verb,
+  page: ModelPage,
+  reach: Reach,
+  offset: Offset,
+  last_offset: Offset,
+  seed: u16,
+}
+
+fn Step.end_page(self) -> Size { min(@page + 1 + @reach.more_pages, model_pages) }
 
 fn events_of(steps: [Step]) -> List<Event> {
   var events = List<Event>(), micros = 0
   for step in steps {
     micros += step.pause
-    more = Int(step.spills_over and step.page < model_pages - 1)
-    end = (step.page + 1) * page_size
+    (start, end) = (step.page * page_size, step.end_page() * page_size)
+    (one, other) = (start + step.offset, end - page_size + step.last_offset)
+    (address, size) = (min(one, other), (other - one).abs() + 1)
     events.push(match step.verb {
-      :read => Event { micros, address: end - 3, action: :read(3 + more) }
-      :write => Event { micros, address: end - 2, action: :write(List.filled(2 + more, step.byte)) }
-      :release => Event { micros, address: end - page_size, action: :release(page_size << more) }
+      :read => Event { micros, address, action: :read(size) }
+      :write => Event { micros, address, action: :write(copy sample_bytes(step.seed, size)) }
+      :release => Event { micros, address: start, action: :release(end - start) }
     })
   }
 
@@ -176,7 +199,7 @@ test "the reads and the waits match a plain version" (
   var waits = List<Int>()
   for step in steps {
     for _ in 0..step.pause { model.tick(none) }
-    for page in step.page..min(step.page + 1 + Int(step.spills_over), model_pages) {
+    for page in step.page..step.end_page() {
       if step.verb is :release { model.settled.add(page) }
       began = model.clock
       while not model.settled.has(page) { model.tick(page) }
