@@ -1,4 +1,5 @@
-import ./helpers { sample_bytes, sample_snapshot }
+import ./helpers { sample_snapshot }
+import ./plain { SmallRead, Step, events_of, model_pages }
 import ./trace
 
 // A read takes 10 us, and 1 us more for each page.
@@ -82,106 +83,18 @@ test "reads that are longer than the buffer arrive whole" {
   }
 }
 
-// Few pages and short pauses, so that faults, writes and background reads often meet.
-const model_pages = 12
-type ModelPage = Int where 0 <= it < model_pages
-type Pause = Int where 0 <= it <= 15
-type SmallRead = Int where 1 <= it <= 5
-type Verb = read | write | release
-type Offset = Int where 0 <= it < page_size
-
-// The longer steps have whole pages in their middle.
-table Reach  | more_pages: Size {
-  same_page  | 0
-  next_page  | 1
-  third_page | 2
-  fifth_page | 4
-}
-
-// A read or a write runs from `offset` in its first page to `last_offset` in its last.
-data Step {
-  pause: Pause,
-  verb: Verb,
-  page: ModelPage,
-  reach: Reach,
-  offset: Offset,
-  last_offset: Offset,
-  seed: u16,
-}
-
-fn Step.end_page(self) -> Size { min(@page + 1 + @reach.more_pages, model_pages) }
-
-fn events_of(steps: [Step]) -> List<Event> {
-  var events = List<Event>(), micros = 0
-  for step in steps {
-    micros += step.pause
-    (start, end) = (step.page * page_size, step.end_page() * page_size)
-    (one, other) = (start + step.offset, end - page_size + step.last_offset)
-    (address, size) = (min(one, other), (other - one).abs() + 1)
-    events.push(match step.verb {
-      :read => Event { micros, address, action: :read(size) }
-      :write => Event { micros, address, action: :write(copy sample_bytes(step.seed, size)) }
-      :release => Event { micros, address: start, action: :release(end - start) }
-    })
-  }
-
-  events
-}
-
 test "the process sees what it would if everything had been loaded first" (
   in_batch: [Bool; model_pages],
   background_pages: SmallRead,
   steps: List<Step>,
 ) {
   events = events_of(steps)
-  var flat = sample_snapshot(model_pages), seen = List<u8>()
-  for event in events {
-    match event.action {
-      :read(size) => seen.extend(flat[event.address..][..size])
-      :write(bytes) => flat[event.address..event.address + bytes.size].copy_from(bytes)
-      :release(size) => flat[event.address..event.address + size].fill(0)
-    }
-  }
-
+  flat = plain.run_flat(events)
   restore = replay(in_batch, background_pages, events).restore
-  expect restore.stats.read_checksum == crc.crc32c(0, seen)
+  expect restore.stats.read_checksum == crc.crc32c(0, flat.seen)
   for page in 0..model_pages {
-    expect restore.memory.read(page) == flat[page * page_size..][..page_size]
+    expect restore.memory.read(page) == flat.memory[page * page_size..][..page_size]
   }
-}
-
-// A plain version of the storage, which moves a microsecond at a time and keeps a real queue.
-data Model {
-  order: List<Int>,  // The pages, as the image has them.
-  queue: List<Int>,
-  background_pages: Int,
-  settled: Set<Int> = Set(),  // The pages that have arrived or been released.
-  reading: List<Int> = [],
-  micros_left: Int = 0,
-  clock: Int = 0,
-  reads: List<(Int, Int)> = [],
-}
-
-fn Model.begin(edit self, take pages: List<Int>) {
-  @reads.push((@order.find(pages[0]) else panic("every page is in the image"), pages.size))
-  @micros_left = 10 + pages.size
-  @reading = pages
-}
-
-fn Model.tick(edit self, fault: Int?) {
-  if @reading.is_empty() {
-    while @queue.first() is some(page) and @settled.has(page) { _ = @queue.remove(0) }
-    if fault is some(page) {
-      @begin([page])
-    } else if not @queue.is_empty() {
-      @begin(copy @queue.first_items(@background_pages))
-      @queue.remove_range(0, @reading.size)
-    }
-  }
-
-  @clock += 1
-  @micros_left -= 1
-  if @micros_left == 0 { @settled.extend(replace(edit @reading, [])) }
 }
 
 test "the reads and the waits match a plain version" (
@@ -189,31 +102,14 @@ test "the reads and the waits match a plain version" (
   background_pages: SmallRead,
   steps: List<Step>,
 ) {
-  all_pages = List.filled_by(model_pages, page => page)
-  batch = all_pages.filter(page => in_batch[page])
-  queue = all_pages.filter(page => not in_batch[page])
-  var model = Model { order: batch + queue, queue, background_pages, clock: 11 + batch.size }
-  model.settled.extend(batch)
-  if not batch.is_empty() { model.reads.push((0, batch.size)) }
-
-  var waits = List<Int>()
-  for step in steps {
-    for _ in 0..step.pause { model.tick(none) }
-    for page in step.page..step.end_page() {
-      if step.verb is :release { model.settled.add(page) }
-      began = model.clock
-      while not model.settled.has(page) { model.tick(page) }
-      if model.clock > began { waits.push(model.clock - began) }
-    }
-  }
-
-  answered_at = model.clock
-  while not model.queue.is_empty() { model.tick(none) }
-
+  expected = plain.run_timed(in_batch, background_pages, steps)
   Replayed { restore, reads } = replay(in_batch, background_pages, events_of(steps))
-  expect reads == model.reads
-  expect restore.now == answered_at * 1000
-  expect restore.stats.faults == waits.size
-  expect restore.stats.fault_wait == waits.sum() * 1000
-  expect restore.stats.longest_fault == (waits.max() else 0) * 1000
+  expect reads == expected.reads
+  expect restore.stats.batch_wait == expected.resumed_at * 1000
+  expect restore.now == expected.answered_at * 1000
+  expect restore.idle_since == expected.last_read_ends_at * 1000
+  expect restore.stats.faults == expected.waits.size
+  expect restore.stats.fault_wait == expected.waits.sum() * 1000
+  expect restore.stats.longest_fault == (expected.waits.max() else 0) * 1000
+  expect restore.stats.dropped_pages == expected.dropped_pages
 }

@@ -1,0 +1,146 @@
+// Generated starts, and slow, plain versions of the program to compare it with.
+import ./helpers { sample_bytes, sample_snapshot }
+import ./pages { page_size }
+import ./trace { Event }
+
+// Few pages and short pauses, so that faults, writes and background reads often meet.
+pub const model_pages = 12
+pub type ModelPage = Int where 0 <= it < model_pages
+pub type Pause = Int where 0 <= it <= 15
+pub type SmallRead = Int where 1 <= it <= 5
+pub type Verb = read | write | release
+pub type Offset = Int where 0 <= it < page_size
+
+// The longer steps have whole pages in their middle.
+pub table Reach | more_pages: Size {
+  same_page     | 0
+  next_page     | 1
+  third_page    | 2
+  fifth_page    | 4
+}
+
+// A read or a write runs from `offset` in its first page to `last_offset` in its last.
+pub data Step {
+  pause: Pause,
+  verb: Verb,
+  page: ModelPage,
+  reach: Reach,
+  offset: Offset,
+  last_offset: Offset,
+  seed: u16,
+}
+
+fn Step.end_page(self) -> Size { min(@page + 1 + @reach.more_pages, model_pages) }
+
+pub fn events_of(steps: [Step]) -> List<Event> {
+  var events = List<Event>(), micros = 0
+  for step in steps {
+    micros += step.pause
+    (start, end) = (step.page * page_size, step.end_page() * page_size)
+    (one, other) = (start + step.offset, end - page_size + step.last_offset)
+    (address, size) = (min(one, other), (other - one).abs() + 1)
+    events.push(match step.verb {
+      :read => Event { micros, address, action: :read(size) }
+      :write => Event { micros, address, action: :write(copy sample_bytes(step.seed, size)) }
+      :release => Event { micros, address: start, action: :release(end - start) }
+    })
+  }
+
+  events
+}
+
+// What a process ends up with, and all that it reads, if everything has been loaded first.
+pub data Flat { memory: List<u8>, seen: List<u8> }
+
+pub fn run_flat(events: [Event]) -> Flat {
+  var memory = sample_snapshot(model_pages), seen = List<u8>()
+  for event in events {
+    match event.action {
+      :read(size) => seen.extend(memory[event.address..][..size])
+      :write(bytes) => memory[event.address..event.address + bytes.size].copy_from(bytes)
+      :release(size) => memory[event.address..event.address + size].fill(0)
+    }
+  }
+
+  Flat { memory, seen }
+}
+
+// The times are in microseconds. A read takes 10 of them, and one more for each page.
+pub data Timeline {
+  resumed_at: Int,
+  answered_at: Int = 0,
+  last_read_ends_at: Int,
+  waits: List<Int> = [],  // One for each fault.
+  dropped_pages: Int = 0,
+  reads: List<(Int, Int)> = [],  // The first slot and the length of each.
+}
+
+// A plain version of the storage, which moves a microsecond at a time and keeps a real queue.
+data Storage {
+  order: List<Int>,  // The pages, as the image has them.
+  queue: List<Int>,
+  background_pages: Int,
+  settled: Set<Int>,  // The pages that have arrived or been released.
+  reading: List<Int> = [],
+  micros_left: Int = 0,
+  clock: Int,
+  timeline: Timeline,
+}
+
+fn Storage.begin(edit self, take pages: List<Int>) {
+  slot = @order.find(pages[0]) else panic("every page is in the image")
+  @timeline.reads.push((slot, pages.size))
+  @micros_left = 10 + pages.size
+  @reading = pages
+}
+
+fn Storage.tick(edit self, fault: Int?) {
+  if @reading.is_empty() {
+    while @queue.first() is some(page) and @settled.has(page) { _ = @queue.remove(0) }
+    if fault is some(page) {
+      @begin([page])
+    } else if not @queue.is_empty() {
+      @begin(copy @queue.first_items(@background_pages))
+      @queue.remove_range(0, @reading.size)
+    }
+  }
+
+  @clock += 1
+  @micros_left -= 1
+  if @micros_left == 0 {
+    @timeline.last_read_ends_at = @clock
+    @timeline.dropped_pages += @reading.count(page => @settled.has(page))
+    @settled.extend(replace(edit @reading, []))
+  }
+}
+
+// The image's header and table take one page.
+pub fn run_timed(in_batch: [Bool], background_pages: Int, steps: [Step]) -> Timeline {
+  all_pages = List.filled_by(model_pages, page => page)
+  batch = all_pages.filter(page => in_batch[page])
+  queue = all_pages.filter(page => not in_batch[page])
+  clock = 11 + batch.size
+  var storage = Storage {
+    order: batch + queue,
+    queue,
+    background_pages,
+    settled: Set.of(batch),
+    clock,
+    timeline: Timeline { resumed_at: clock, last_read_ends_at: clock },
+  }
+
+  if not batch.is_empty() { storage.timeline.reads.push((0, batch.size)) }
+  for step in steps {
+    for _ in 0..step.pause { storage.tick(none) }
+    for page in step.page..step.end_page() {
+      if step.verb is :release { storage.settled.add(page) }
+      began = storage.clock
+      while not storage.settled.has(page) { storage.tick(page) }
+      if storage.clock > began { storage.timeline.waits.push(storage.clock - began) }
+    }
+  }
+
+  storage.timeline.answered_at = storage.clock
+  while not storage.queue.is_empty() or not storage.reading.is_empty() { storage.tick(none) }
+  storage.timeline
+}
