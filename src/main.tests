@@ -4,6 +4,7 @@ import server/scenarios {
   CommandResult, check_all_or_nothing, check_concurrent, read_file_bytes, run_command, write_file,
 }
 import ./helpers { sample_snapshot }
+import ./plain { SmallRead, Step, model_pages }
 
 // Both starts need pages 2 and 5, and only one needs page 0 or page 7.
 const first_start = "0 read 0x2000 8\n10 write 0x5000 ff\n20 read 0 1\n"
@@ -102,6 +103,92 @@ test "restore reports the waits and saves the memory, as worked by hand" with sc
     }
 
     expect read_file_bytes("memory") == expected
+  })
+}
+
+// Returns a report's lines, with one space between columns.
+fn lines_of(printed: Str) -> List<Text> {
+  printed.lines().map(line => line.words().list().join(" "))
+}
+
+fn ms(micros: Int) -> Text { "{micros / 1000}.{(micros % 1000).zero_pad(3)} ms" }
+
+type Start = List<Step> where it.size <= 8
+type Room = Int where 0 <= it <= model_pages
+type FewStarts = Int where 1 <= it <= 3
+
+// `spare` is a part of a page, which the budget and the read size both have to round away.
+test "both commands match plain versions, from the traces to the report" (
+  earlier: [Start; 3],
+  steps: Start,
+  room: Room,
+  min_starts: FewStarts,
+  background_pages: SmallRead,
+  spare: plain.Offset,
+) with scenarios {
+  needed_by = plain.count_needs(earlier.map(start => copy start[..]))
+  chosen = plain.choose(needed_by, room, min_starts)
+  in_batch = List.filled_by(model_pages, page => chosen.has(page))
+  order = chosen + List.filled_by(model_pages, page => page).filter(page => not in_batch[page])
+  times = plain.run_timed(in_batch, background_pages, steps)
+  flat = plain.run_flat(plain.events_of(steps))
+
+  scenarios.run(main, autostart: false, () => {
+    snapshot = sample_snapshot(model_pages)
+    write_file("snap", snapshot)
+    for i, start in earlier { write_file("t{i}", plain.trace_of(start)) }
+    limits = "--budget {room * 4096 + spare} --min-starts {min_starts}"
+    packed = run_command("pack snap t0 t1 t2 -o image {limits}").stdout
+    expect packed.contains("needed         {needed_by.count(starts => starts > 0)} page")
+    expect packed.contains("opening batch  {chosen.size} page")
+    expect read_file_bytes("image") is some(bytes)
+      and bytes[4096..] == order.flat_map(page => copy snapshot[page * 4096..][..4096])
+
+    write_file("new", plain.trace_of(steps))
+    storage = "--latency 10us --bandwidth 4096000000 --read-size {background_pages * 4096 + spare}"
+    lines = lines_of(run_command("restore image new -o memory {storage}").stdout)
+    eager = 10 + model_pages
+    expect lines[1..6] == [
+      "wait to resume {ms(eager)} {ms(times.resumed_at)}",
+      "wait on faults {ms(0)} {ms(times.waits.sum())}",
+      "total wait {ms(eager)} {ms(times.resumed_at + times.waits.sum())}",
+      "first answer at {ms(eager + steps.sum(step => step.pause))} {ms(times.answered_at)}",
+      "last read ends at {ms(eager)} {ms(times.last_read_ends_at)}",
+    ]
+
+    expect lines[8..] == [
+      "faults: {times.waits.size}, and the longest took {ms(times.waits.max() else 0)}",
+      "late pages dropped: {times.dropped_pages}",
+      "checksum of the bytes that the process read: {Int(crc.crc32c(0, flat.seen)).hex(8)}",
+    ]
+
+    expect read_file_bytes("memory") == flat.memory
+  })
+}
+
+// Every other page is in the batch, so the table takes 4,100 bytes, and the head two pages.
+test "a table that's longer than a page takes longer to read" with scenarios {
+  with_tool(() => {
+    write_file("wide", List.filled(4100 * 4096, u8(0)))
+    write_file("even", List.filled_by(2050, i => "0 read {i * 8192} 1\n").join(""))
+    expect run_command("pack wide even -o image").exit_code == 0
+    expect lines_of(run_command("restore image even {slow_storage}").stdout)[1]
+      == "wait to resume 4101.000 ms 2053.000 ms"
+  })
+}
+
+// At 100 us and 500 MiB a second, a header and 4,096 pages take 32,107.8 us. The other 65 pages
+// take three reads of up to 32, which come to 807.8 us.
+test "the defaults are the README's" with scenarios {
+  with_tool(() => {
+    write_file("wide", List.filled(4161 * 4096, u8(0)))
+    write_file("all", "0 read 0 {4161 * 4096}")
+    write_file("empty", "")
+    expect run_command("pack wide all -o image").stdout.contains("batch  4,096 pages (16 MiB)")
+    lines = lines_of(run_command("restore image empty").stdout)
+    expect lines[1] == "wait to resume 32.608 ms 32.108 ms"
+    expect lines[5] == "last read ends at 32.608 ms 32.916 ms"
+    expect run_command("restore --help").stdout.contains("128 KiB")
   })
 }
 

@@ -1,4 +1,5 @@
 // Generated starts, and slow, plain versions of the program to compare it with.
+import codec
 import ./helpers { sample_bytes, sample_snapshot }
 import ./pages { page_size }
 import ./trace { Event }
@@ -47,6 +48,32 @@ pub fn events_of(steps: [Step]) -> List<Event> {
   }
 
   events
+}
+
+pub fn trace_of(steps: [Step]) -> Text {
+  lines = events_of(steps).map(event => match event.action {
+    :read(size) => "{event.micros} read {event.address} {size}\n"
+    :write(bytes) => "{event.micros} write {event.address} {codec.hex(bytes)}\n"
+    :release(size) => "{event.micros} release {event.address} {size}\n"
+  })
+
+  lines.join("")
+}
+
+// Returns how many of the starts read or write each page before they release it.
+pub fn count_needs(starts: [List<Step>]) -> List<Int> {
+  List.filled_by(model_pages, page => starts.count(steps => {
+    first = steps.first_where(step => step.page <= page < step.end_page())
+    first is some(step) and step.verb is not :release
+  }))
+}
+
+// Returns the batch's pages, in address order.
+pub fn choose(needed_by: [Int], room: Size, min_starts: Int) -> List<Int> {
+  var ranked = List.filled_by(model_pages, page => page)
+  ranked.retain(page => needed_by[page] >= min_starts)
+  ranked.sort_by(page => (-needed_by[page], page))
+  ranked.first_items(room).sorted()
 }
 
 // What a process ends up with, and all that it reads, if everything has been loaded first.
