@@ -40,6 +40,8 @@ pub fn count_pages(snapshot: io.File) -> PageCount {
 
 // Passes the image to `add`, a piece at a time.
 pub fn write(snapshot: io.File, in_batch: [Bool], add: fn([u8]) fails io.Error) {
+  // The pages were counted before the traces were read, which may have been a while ago.
+  if snapshot.size() != in_batch.size * page_size { fail snapshot.error(:changed) }
   add(encode_head(in_batch))
   layout = Layout(in_batch)
   var buffer = List.filled(copy_buffer_pages * page_size, u8(0))

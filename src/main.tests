@@ -1,7 +1,9 @@
 // These tests run the real main on a simulated machine.
 import crc
+import sim
 import server/scenarios {
-  CommandResult, check_all_or_nothing, check_concurrent, read_file_bytes, run_command, write_file,
+  CommandResult, check_all_or_nothing, check_concurrent, read_file, read_file_bytes, run_command,
+  wait, write_file,
 }
 import ./helpers { sample_snapshot }
 import ./plain { SmallRead, Step, model_pages }
@@ -246,6 +248,47 @@ test "whatever fails, the image is the old one or the new one" with scenarios {
   with_tool(() => {
     expect run_command("pack snap a -o image").exit_code == 0
     check_all_or_nothing("pack snap b -o image")
+  })
+}
+
+const most_file_operations = 40
+
+// Runs a command, and rewrites a file in place just before one of the command's file operations.
+// The test runs once for each of those.
+fn run_while_rewriting(command: Str, path: Str, contents: [u8]) -> CommandResult {
+  nth = each(1..=most_file_operations)
+  (ended, rewritten) = sim.pause_at_file_operation(
+    nth,
+    1m,
+    () => run_command(command),
+    _ => {
+      wait(1s)  // A change that keeps the size only shows in the file's time.
+      write_file(path, contents)
+    },
+  )
+
+  if nth == most_file_operations { expect rewritten is none }  // So no operation was left out.
+  ended
+}
+
+fn image_of(snapshot: [u8], trace_name: Str) -> List<u8> {
+  write_file("other", snapshot)
+  expect run_command("pack other {trace_name} -o other-image").exit_code == 0
+  read_file_bytes("other-image") else panic("it was just packed")
+}
+
+test "a snapshot that changes during a pack is never mixed or cut short" with scenarios {
+  with_tool(() => {
+    next = sample_snapshot(each(6, 8, 9)).reversed()
+    whole_images = [image_of(sample_snapshot(8), "a"), image_of(next, "a")]
+    write_file("image", "as it was")
+    ended = run_while_rewriting("pack snap a -o image", "snap", next)
+    if ended.exit_code == 0 {
+      expect read_file_bytes("image") is some(bytes) and whole_images.has(bytes)
+    } else {
+      expect ended == refusal(2, "snap: it has changed since it was read")
+      expect read_file("image") == "as it was"
+    }
   })
 }
 
