@@ -77,10 +77,26 @@ fn encode_head(in_batch: [Bool]) -> List<u8> {
   head
 }
 
-pub type Image { file: io.File, pub readonly head_size: Size, pub readonly layout: Layout }
+pub type Image {
+  file: io.File,
+  opened_as: io.Stat,
+  pub readonly head_size: Size,
+  pub readonly layout: Layout,
+}
 
 // Reads and checks the header and the table, but none of the pages.
 pub fn open(take file: io.File) -> Image {
+  opened_as = file.stat()
+  (head_size, in_batch) = read_head(file) catch Problem(problem) {
+    check_unchanged(file, opened_as)  // Parts of two good images would look like a damaged one.
+    fail problem
+  }
+
+  Image { file, opened_as, head_size, layout: Layout(in_batch) }
+}
+
+// Returns the size of all that comes before the first page, and which pages are in the batch.
+fn read_head(file: io.File) -> (Size, List<Bool>) {
   header = file.read_exact(0, table_at) else fail Problem.not_an_image
   if not header.starts_with(magic) { fail Problem.not_an_image }
 
@@ -96,13 +112,20 @@ pub fn open(take file: io.File) -> Image {
   }
 
   runs = head[table_at..table_at + table_size]
-  in_batch = address_table.decode(runs, page_count) else fail Problem.damaged_table
-  Image { file, head_size, layout: Layout(in_batch) }
+  (head_size, address_table.decode(runs, page_count) else fail Problem.damaged_table)
 }
 
 // Fills `into` with the pages in the slots from `first` on.
 pub fn Image.read_slots(self, first: PageCount, edit into: [u8]) {
   read_fully(@file, @head_size + first * page_size, edit into)
+}
+
+// Call this after the last read. If the file has been rewritten since it was opened, the pages may
+// not be the ones that its table was made for.
+pub fn Image.fail_if_changed(self) { check_unchanged(@file, @opened_as) }
+
+fn check_unchanged(file: io.File, opened_as: io.Stat) {
+  if file.stat() != opened_as { fail file.error(:changed) }
 }
 
 // The file's size has been checked, so it can only end early if it has changed since.

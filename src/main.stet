@@ -95,6 +95,7 @@ fn replay(image_file: cli.File, trace_file: cli.File, options: RestoreOptions) -
   })
 
   restore.finish((slot, edit into) => source.read_slots(slot, edit into))
+  source.fail_if_changed()
   if options.out is some(out) { save_memory(restore.memory, out.path()) }
 
   // Loading everything first takes one read, of a snapshot that needs no header or table.

@@ -292,6 +292,23 @@ test "a snapshot that changes during a pack is never mixed or cut short" with sc
   })
 }
 
+test "an image that changes during a restore never gives a mixed memory" with scenarios {
+  with_tool(() => {
+    pack_image()
+    write_file("empty", "")
+    other = sample_snapshot(8).reversed()
+    next = if each(true, false) { image_of(other, "b") } else { image_of(other[..0x5000], "empty") }
+    ended = run_while_rewriting("restore image empty -o memory {slow_storage}", "image", next)
+    if ended.exit_code == 0 {
+      expect read_file_bytes("memory") is some(bytes)
+        and (bytes == sample_snapshot(8) or bytes == other[..next.size - 4096])
+    } else {
+      expect ended == refusal(2, "image: it has changed since it was read")
+      expect read_file_bytes("memory") is none
+    }
+  })
+}
+
 table Concurrent | arguments: Str {
   pack_first     | "pack snap a -o image"
   pack_second    | "pack snap b -o image"
