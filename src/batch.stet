@@ -5,31 +5,78 @@ import ./trace { Event }
 
 pub type MinStarts = u32 where it >= 1
 
+// A start needs a page if the first of its events to touch that page isn't a release.
+pub spec fn needs(start: [Event], page: Int) -> Bool {
+  start.first_where(event => event.touches(page)) is some(first) and first.action is not :release(_)
+}
+
 // Counts, for each page, the starts that needed it from the snapshot.
 pub type Tally {
   pub readonly needed_by: List<u32>,
   last_seen_in: List<u32>,  // The number of the latest start that touched each page, from 1.
   pub readonly starts: u32 = 0,
+  pub readonly history: ProofOnly<List<List<Event>>> = proof_only([]),  // Each start's events.
 } where needed_by.size == last_seen_in.size
+  claim @history.size == @starts
+  claim every page, count in @needed_by { count == @history.count(start => needs(start, page)) }
+  claim every page, seen_in in @last_seen_in {
+    seen_in <= @starts
+      and if @history.last() is some(latest) {
+        (seen_in == @starts) == latest.any(event => event.touches(page))
+      }
+  }
 
 pub fn Tally.new(page_count: PageCount) -> Tally {
+  claim result.needed_by.size == page_count and result.history.is_empty()
+
   Tally {
     needed_by: List.filled(page_count, u32(0)),
     last_seen_in: List.filled(page_count, u32(0)),
   }
 }
 
-pub fn Tally.begin_start(edit self) { @starts += 1 }
+pub fn Tally.begin_start(edit self) {
+  claim @history == old @history + [[]] and @needed_by == old @needed_by
+
+  @starts += 1
+  @history = proof_only(@history + [[]])
+}
 
 // Only a start's first touch of a page counts. If that releases it, the saved bytes aren't needed.
 pub fn Tally.note(edit self, event: Event) {
   require @starts > 0, event.end_page() <= @needed_by.size
+  claim @history == old (@history[..@starts - 1] + [@history[@starts - 1] + [event]])
+  claim @needed_by.size == old @needed_by.size
 
   for page in event.first_page()..event.end_page() {
+    invariant @needed_by.size == old @needed_by.size
+    invariant every other in 0..@needed_by.size {
+      if event.first_page() <= other < page and old @last_seen_in[other] != @starts {
+        @last_seen_in[other] == @starts
+          and @needed_by[other] == old @needed_by[other] + Int(event.action is not :release(_))
+      } else {
+        @last_seen_in[other] == old @last_seen_in[other]
+          and @needed_by[other] == old @needed_by[other]
+      }
+    }
+
     if @last_seen_in[page] == @starts { continue }
     @last_seen_in[page] = @starts
     if event.action is not :release(_) { @needed_by[page] += 1 }
   }
+
+  spec earlier = @history[..@starts - 1]
+  spec latest = @history[@starts - 1]
+  prove every page in 0..@needed_by.size {
+    needs(latest + [event], page)
+      == (needs(latest, page)
+        or (old @last_seen_in[page] != @starts
+          and event.touches(page)
+          and event.action is not :release(_)))
+  }
+
+  prove @history == earlier + [latest]
+  @history = proof_only(earlier + [latest + [event]])
 }
 
 // Says for each page whether it's in a batch that has room for this many pages. Lower addresses win

@@ -40,6 +40,16 @@ pub fn Event.first_page(self) -> Int { @address / page_size }
 // Returns the page after the last one that the event touches.
 pub fn Event.end_page(self) -> Int { @end_address().ceil_div(page_size) }
 
+// Whether any of the event's bytes are in a page. This doesn't rely on the functions above.
+pub spec fn Event.touches(self, page: Int) -> Bool {
+  size = match @action {
+    :read(count) | :release(count) => count
+    :write(bytes) => bytes.size
+  }
+
+  @address < (page + 1) * page_size and page * page_size < @address + size
+}
+
 // Reads the lines of one trace, in order.
 pub type Parser { pub readonly page_count: PageCount, latest_micros: Int = 0 }
 
