@@ -8,9 +8,22 @@ must not panic
 import leb128
 import ./pages { PageCount }
 
+// The table for the pages in `rest`, which are those after the runs that have been written.
+pub spec fn table_of(rest: [Bool]) -> [u8] {
+  decreases rest.size
+
+  skipped = rest.find(true) else return []
+  length = rest[skipped..].find(false) else rest.size - skipped
+  leb128.encoding(skipped) + leb128.encoding(length) + table_of(rest[skipped + length..])
+}
+
 pub fn encode(in_batch: [Bool]) -> List<u8> {
+  claim result == table_of(in_batch)
+
   var encoded = List<u8>(), at = 0
   while in_batch[at..].find(true) is some(skipped) {
+    invariant 0 <= at <= in_batch.size and encoded + table_of(in_batch[at..]) == table_of(in_batch)
+
     rest = in_batch[at + skipped..]
     length = rest.find(false) else rest.size
     leb128.put(edit encoded, u64(skipped))
@@ -25,8 +38,20 @@ pub fn encode(in_batch: [Bool]) -> List<u8> {
 pub fn decode(encoded: [u8], page_count: PageCount) -> List<Bool>? {
   claim if result is some(in_batch) { in_batch.size == page_count }
 
+  // Decoding undoes encoding.
+  claim every chosen: List<Bool> {
+    if chosen.size == page_count and encoded == table_of(chosen) { result == chosen }
+  }
+
   var in_batch = List<Bool>(), at = 0
   while at < encoded.size {
+    invariant 0 <= at <= encoded.size and in_batch.size <= page_count
+    invariant every chosen: List<Bool> {
+      if chosen.size == page_count and encoded == table_of(chosen) {
+        in_batch == chosen[..in_batch.size] and encoded[at..] == table_of(chosen[in_batch.size..])
+      }
+    }
+
     skipped = try PageCount.of(try leb128.read(encoded, edit at))
     length = try PageCount.of(try leb128.read(encoded, edit at))
     if length == 0 or skipped + length > page_count - in_batch.size { return none }
