@@ -9,7 +9,7 @@
 
 import crc
 import io
-import ./address_table
+import ./address_table { table_of }
 import ./layout { Layout }
 import ./pages { PageCount, page_size }
 
@@ -28,6 +28,53 @@ pub table Problem | message: Str {
   not_an_image    | "this isn't an image made by `pack`"
   wrong_size      | "the image isn't the size that its header gives"
   damaged_table   | "the image's header or table is damaged"
+}
+
+spec fn head_size_for(table_size: Int) -> Int {
+  (table_at + table_size + page_size - 1) / page_size * page_size
+}
+
+// Whether the checksum in these bytes is that of the rest of their head.
+spec fn has_checksum(bytes: [u8], head_size: Int) -> Bool {
+  table_at <= head_size <= bytes.size
+    and bytes.load_le32(checksum_at) == crc.crc32c_of(0, bytes[page_count_at..head_size])
+}
+
+// Whether these bytes begin with the header and the table for that batch.
+pub spec fn has_head(bytes: [u8], in_batch: [Bool]) -> Bool {
+  runs = table_of(in_batch)
+  has_checksum(bytes, head_size_for(runs.size))
+    and bytes[..checksum_at] == magic
+    and bytes.load_le32(page_count_at) == in_batch.size
+    and bytes.load_le64(table_size_at) == runs.size
+    and bytes[table_at..table_at + runs.size] == runs
+}
+
+pub spec fn head_size_of(in_batch: [Bool]) -> Int { head_size_for(table_of(in_batch).size) }
+
+// Whether a file's size and checksum are the ones that its header gives.
+spec fn is_intact(bytes: [u8]) -> Bool {
+  if bytes.size < table_at { return false }
+  head_size = head_size_for(bytes.load_le64(table_size_at))
+  bytes[..checksum_at] == magic
+    and bytes.size == head_size + bytes.load_le32(page_count_at) * page_size
+    and has_checksum(bytes, head_size)
+}
+
+// Changing any one byte before the first page leaves a file that `open` refuses.
+pub proof fn damage_shows(bytes: [u8], at: Size, byte: u8) {
+  require is_intact(bytes), at < head_size_for(bytes.load_le64(table_size_at)), byte != bytes[at]
+  claim not is_intact(bytes.with_item_at(at, byte))
+
+  head_size = head_size_for(bytes.load_le64(table_size_at))
+  changed = bytes.with_item_at(at, byte)
+  if at >= page_count_at {
+    checked = bytes[page_count_at..head_size]
+    crc.crc32c_shows_change(0, checked, at - page_count_at, byte)
+    prove changed[page_count_at..head_size] == checked.with_item_at(at - page_count_at, byte)
+  } else {
+    prove changed[page_count_at..head_size] == bytes[page_count_at..head_size]
+  }
 }
 
 // Returns how many pages a snapshot has. It's a plain dump of memory, starting at address 0.
@@ -67,6 +114,8 @@ fn gather(snapshot: io.File, layout: Layout, first: Size, edit into: [u8]) {
 
 // Returns all that comes before the first page.
 fn encode_head(in_batch: [Bool]) -> List<u8> {
+  claim has_head(result, in_batch) and result.size == head_size_of(in_batch)
+
   runs = address_table.encode(in_batch)
   var head = List.filled((table_at + runs.size).round_up(page_size), u8(0))
   head[..checksum_at].copy_from(magic)
@@ -86,6 +135,26 @@ pub type Image {
 
 // Reads and checks the header and the table, but none of the pages.
 pub fn open(take file: io.File) -> Image {
+  claim never uses files except [files.read]
+
+  // A whole image is accepted, and has the batch that it was packed with.
+  claim every contents: List<u8> {
+    every in_batch: List<Bool> {
+      if io.holds(file.name, contents)
+          and has_head(contents, in_batch)
+          and contents.size == head_size_of(in_batch) + in_batch.size * page_size {
+        fails io.Error
+          or (succeeds
+            and result.layout.is_for(in_batch)
+            and result.head_size == head_size_of(in_batch))
+      }
+    }
+  }
+
+  claim every contents: List<u8> {
+    if succeeds and io.holds(file.name, contents) { is_intact(contents) }
+  }
+
   opened_as = file.stat()
   (head_size, in_batch) = read_head(file) catch Problem(problem) {
     check_unchanged(file, opened_as)  // Parts of two good images would look like a damaged one.

@@ -49,6 +49,16 @@ test "a flipped bit in the header, the table or the padding is noticed" {
   expect open(file_of(bytes)) fails Problem(_)
 }
 
+test "damage is noticed all through a table that's longer than a page" {
+  var bytes = encode_head(List.filled_by(4100, page => page % 2 == 0))
+  bytes.grow_by(4100 * page_size, 0)
+  expect open(file_of(bytes)).head_size == 2 * page_size
+
+  // The first three move the later runs down a page, which leaves a table that decodes.
+  bytes[each(4094, 4096, 4122, 4124, 8191)] ^= 1
+  expect open(file_of(bytes)) fails Problem.damaged_table
+}
+
 test "an image of the wrong size is refused" {
   bytes = packed([true, false])
   expect open(file_of(bytes[..each(0, 23)])) fails Problem.not_an_image
