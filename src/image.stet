@@ -10,8 +10,8 @@
 import crc
 import io
 import ./address_table { table_of }
-import ./layout { Layout }
-import ./pages { PageCount, page_size }
+import ./layout { Layout, slot_for }
+import ./pages { PageCount, is_same_page, page_size }
 
 const magic = "LAZYIMG1"
 const checksum_at = 8
@@ -52,6 +52,16 @@ pub spec fn has_head(bytes: [u8], in_batch: [Bool]) -> Bool {
 
 pub spec fn head_size_of(in_batch: [Bool]) -> Int { head_size_for(table_of(in_batch).size) }
 
+// Whether these bytes are the image of a snapshot, with that batch.
+pub spec fn is_image_of(bytes: [u8], snapshot: [u8], in_batch: [Bool]) -> Bool {
+  has_head(bytes, in_batch)
+    and snapshot.size == in_batch.size * page_size
+    and bytes.size == head_size_of(in_batch) + snapshot.size
+    and every page in 0..in_batch.size {
+      is_same_page(bytes[head_size_of(in_batch)..], slot_for(in_batch, page), snapshot, page)
+    }
+}
+
 // Whether a file's size and checksum are the ones that its header gives.
 spec fn is_intact(bytes: [u8]) -> Bool {
   if bytes.size < table_at { return false }
@@ -85,26 +95,73 @@ pub fn count_pages(snapshot: io.File) -> PageCount {
   PageCount.of(size / page_size) else fail Problem.too_large
 }
 
-// Passes the image to `add`, a piece at a time.
-pub fn write(snapshot: io.File, in_batch: [Bool], add: fn([u8]) fails io.Error) {
+// Passes the image to `add`, a piece at a time. The result is all of those pieces, for proofs.
+pub fn write(
+  snapshot: io.File,
+  in_batch: [Bool],
+  add: fn([u8]) fails io.Error,
+) -> ProofOnly<List<u8>> {
+  claim never uses files except [files.read, add]
+  claim every contents: List<u8> {
+    if succeeds and io.holds(snapshot.name, contents) { is_image_of(result, contents, in_batch) }
+  }
+
   // The pages were counted before the traces were read, which may have been a while ago.
   if snapshot.size() != in_batch.size * page_size { fail snapshot.error(:changed) }
-  add(encode_head(in_batch))
+  var written: ProofOnly<List<u8>> = proof_only([])
+  put(encode_head(in_batch), edit written, add)
+  spec head = written
   layout = Layout(in_batch)
   var buffer = List.filled(copy_buffer_pages * page_size, u8(0))
-  for first in 0..layout.page_count() by copy_buffer_pages {
+  var first = 0
+  while first < layout.page_count() {
+    invariant 0 <= first <= in_batch.size and buffer.size == copy_buffer_pages * page_size
+    invariant written.size == head.size + first * page_size and written[..head.size] == head
+    invariant every contents: List<u8> {
+      if io.holds(snapshot.name, contents) {
+        contents.size == in_batch.size * page_size and every slot in 0..first {
+          is_same_page(written[head.size..], slot, contents, layout.page_in[slot])
+        }
+      }
+    }
+
     count = min(copy_buffer_pages, layout.page_count() - first)
     gather(snapshot, layout, first, edit buffer[..count * page_size])
-    add(buffer[..count * page_size])
+    put(buffer[..count * page_size], edit written, add)
+    first += count
   }
+
+  written
+}
+
+// Every piece has to go through here, so that what's proved of `written` is true of the file.
+fn put(piece: [u8], edit written: ProofOnly<List<u8>>, add: fn([u8]) fails io.Error) {
+  add(piece)
+  written = proof_only(written + piece)
 }
 
 // Fills `into` with the pages for the slots from `first` on, with one read for each run of
 // neighbors.
 fn gather(snapshot: io.File, layout: Layout, first: Size, edit into: [u8]) {
+  claim every contents: List<u8> {
+    if succeeds and io.holds(snapshot.name, contents) {
+      every i in 0..into.size / page_size {
+        first + i < layout.page_in.size
+          and is_same_page(into, i, contents, layout.page_in[first + i])
+      }
+    }
+  }
+
   count = into.size / page_size
   var done = 0
   while done < count {
+    invariant 0 <= done <= count and (done == 0 or first + done <= layout.page_in.size)
+    invariant every contents: List<u8> {
+      if io.holds(snapshot.name, contents) {
+        every i in 0..done { is_same_page(into, i, contents, layout.page_in[first + i]) }
+      }
+    }
+
     length = layout.run_length(first + done, count - done)
     address = Int(layout.page_in[first + done]) * page_size
     read_fully(snapshot, address, edit into[done * page_size..(done + length) * page_size])
@@ -199,5 +256,11 @@ fn check_unchanged(file: io.File, opened_as: io.Stat) {
 
 // The file's size has been checked, so it can only end early if it has changed since.
 fn read_fully(file: io.File, at: Int, edit into: [u8]) {
+  claim every contents: List<u8> {
+    if succeeds and into.size > 0 and io.holds(file.name, contents) {
+      0 <= at <= contents.size - into.size and into == contents[at..at + into.size]
+    }
+  }
+
   if file.read_at(at, edit into) < into.size { fail file.error(:changed) }
 }

@@ -10,7 +10,7 @@ fn file_of(contents: [u8]) -> io.File {
 
 fn packed(in_batch: [Bool]) -> List<u8> {
   var bytes = List<u8>()
-  write(file_of(sample_snapshot(in_batch.size)), in_batch, piece => bytes.extend(piece))
+  _ = write(file_of(sample_snapshot(in_batch.size)), in_batch, piece => bytes.extend(piece))
   bytes
 }
 

@@ -66,7 +66,7 @@ fn pack(snapshot_file: cli.File, traces: [cli.File], options: PackOptions) -> Te
 
   in_batch = batch.choose(tally.needed_by, options.budget.bytes / page_size, options.min_starts)
   io.save_with(options.out.path(), add => {
-    snapshot.fail_if_changed(() => image.write(snapshot, in_batch, add))
+    _ = snapshot.fail_if_changed(() => image.write(snapshot, in_batch, add))
   })
 
   report.of_pack(tally, in_batch)
