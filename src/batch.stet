@@ -1,6 +1,6 @@
 // Learns from earlier starts which pages belong in the opening batch.
 
-import ./pages { PageCount }
+import ./pages { PageCount, page_size }
 import ./trace { Event }
 
 pub type MinStarts = u32 where it >= 1
@@ -79,9 +79,37 @@ pub fn Tally.note(edit self, event: Event) {
   @history = proof_only(earlier + [latest + [event]])
 }
 
+// The spec's rule for the opening batch, in terms of the starts' events and a budget in bytes.
+pub spec fn is_best_batch(
+  in_batch: [Bool],
+  starts: [List<Event>],
+  budget: Int,
+  min_starts: Int,
+) -> Bool {
+  spare = budget - in_batch.count(is_chosen => is_chosen) * page_size
+  spare >= 0 and every page in 0..in_batch.size {
+    needed_by = starts.count(start => needs(start, page))
+    if in_batch[page] {
+      needed_by >= min_starts
+    } else {
+      (needed_by < min_starts or spare < page_size) and every chosen in 0..in_batch.size {
+        if in_batch[chosen] { starts.count(start => needs(start, chosen)) >= needed_by }
+      }
+    }
+  }
+}
+
+// Says for each page whether it's in the batch, for a budget in bytes.
+pub fn Tally.best_batch(self, budget: Int, min_starts: MinStarts) -> List<Bool> {
+  require budget >= 0
+  claim result.size == @needed_by.size and is_best_batch(result, @history, budget, min_starts)
+
+  choose(@needed_by, budget / page_size, min_starts)
+}
+
 // Says for each page whether it's in a batch that has room for this many pages. Lower addresses win
 // a tie, which tends to keep neighbors together, and so the table short.
-pub fn choose(needed_by: [u32], room: Size, min_starts: MinStarts) -> List<Bool> {
+fn choose(needed_by: [u32], room: Size, min_starts: MinStarts) -> List<Bool> {
   claim result.size == needed_by.size
   claim result.count(is_chosen => is_chosen) <= room
   claim every page in 0..result.size {

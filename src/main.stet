@@ -51,11 +51,35 @@ type BadInput { place: Text, message: Text }
 type OutputIsInput {}
 
 fn pack(snapshot_file: cli.File, traces: [cli.File], options: PackOptions) -> Text {
+  // The batch that's written is the best for these traces and options.
+  claim before image.write(_, in_batch, _) {
+    any learn(files, _) returned tally {
+      files == traces
+        and batch.is_best_batch(in_batch, tally.history, options.budget.bytes, options.min_starts)
+    }
+  }
+
+  claim if succeeds { image.write returned _ }
+
   refuse_to_overwrite([snapshot_file] + traces, options.out)
 
   snapshot = io.open(snapshot_file.path())
   page_count = image.count_pages(snapshot) catch image.Problem(problem) {
     fail BadInput { place: "{snapshot_file}", message: problem.message }
+  }
+
+  tally = learn(traces, page_count)
+  in_batch = tally.best_batch(options.budget.bytes, options.min_starts)
+  io.save_with(options.out.path(), add => {
+    _ = snapshot.fail_if_changed(() => image.write(snapshot, in_batch, add))
+  })
+
+  report.of_pack(tally, in_batch)
+}
+
+fn learn(traces: [cli.File], page_count: PageCount) -> Tally {
+  claim if succeeds {
+    result.history.size == traces.size and result.needed_by.size == page_count
   }
 
   var tally = Tally(page_count)
@@ -64,12 +88,7 @@ fn pack(snapshot_file: cli.File, traces: [cli.File], options: PackOptions) -> Te
     each_event(file, page_count, event => tally.note(event))
   }
 
-  in_batch = batch.choose(tally.needed_by, options.budget.bytes / page_size, options.min_starts)
-  io.save_with(options.out.path(), add => {
-    _ = snapshot.fail_if_changed(() => image.write(snapshot, in_batch, add))
-  })
-
-  report.of_pack(tally, in_batch)
+  tally
 }
 
 fn replay(image_file: cli.File, trace_file: cli.File, options: RestoreOptions) -> Text {
