@@ -22,6 +22,8 @@ spec fn same_but_for(page: Int, was: [Page], now: [Page]) -> Bool {
 }
 
 pub fn Memory.new(page_count: PageCount) -> Memory {
+  claim result.pages.size == page_count and every page in result.pages { page is :missing }
+
   Memory { pages: List.filled(page_count, Page.missing) }
 }
 

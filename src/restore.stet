@@ -37,10 +37,14 @@ pub type Restore {
   pub readonly now: Nanos = 0,
   pub readonly idle_since: Nanos = 0,  // When the storage last finished a read.
   in_progress: Read? = none,
-  queued_from: Size = 0,  // The background queue holds the slots from this one on.
+  queued_from: Size = 0,  // The background queue is the missing pages from this slot on.
   buffer: List<u8> = List.filled(buffer_pages * page_size, u8(0)),
   pub readonly stats: Stats = Stats {},
 }
+  claim @memory.pages.size == @layout.page_in.size
+  // No missing page is ever left off the queue.
+  claim @queued_from <= @layout.page_in.size and @has_slots(0, @queued_from)
+  claim every method { @layout == old @layout and @speed == old @speed }
 
 // Reads the opening batch, along with the `head_size` bytes of header and table in front of it.
 pub fn Restore.new<E>(
@@ -50,9 +54,21 @@ pub fn Restore.new<E>(
   background_pages: ReadPages,
   fetch: fn(Size, edit [u8]) fails E,
 ) -> Restore {
+  // The process resumes with the whole batch, having waited for one read of it and no more.
+  claim if succeeds {
+    result.layout == layout and every page, slot in layout.slot_of {
+      (result.memory.pages[page] is :present(_)) == (slot < layout.batch_size)
+    }
+  }
+
+  claim if succeeds {
+    result.now == speed.time_to_read(head_size + layout.batch_size * page_size)
+      and result.stats.batch_wait == result.now
+  }
+
   memory = Memory(layout.page_count())
   end = layout.batch_size
-  var restore = Restore { layout, speed, background_pages, memory, queued_from: end }
+  var restore = Restore { layout, speed, background_pages, memory }
   done_at = speed.time_to_read(head_size + end * page_size)
   restore.deliver(Read { first: 0, end, done_at }, fetch)
   restore.now = done_at
@@ -154,15 +170,21 @@ fn Restore.run_until<E>(edit self, time: Nanos, fetch: fn(Size, edit [u8]) fails
 
 // Loads what's still missing once the process has answered. This doesn't move `now`.
 pub fn Restore.finish<E>(edit self, fetch: fn(Size, edit [u8]) fails E) {
+  claim if succeeds {
+    every page in @memory.pages { page is not :missing }
+  }
+
   claim only_fills_gaps(old @memory.pages, @memory.pages)
 
   if @in_progress.take() is some(read) { @deliver(read, fetch) }
   while @next_background_read() is some(read) { @deliver(read, fetch) }
 }
 
-// Takes a read off the background queue. It begins at a missing page, but may span others that
-// aren't missing, since splitting it would pay the latency twice.
+// Returns the read at the front of the background queue. It begins at a missing page, but may span
+// others that aren't missing, since splitting it would pay the latency twice.
 fn Restore.next_background_read(edit self) -> Read? {
+  claim if result is none { @queued_from == @layout.page_in.size }
+
   slot_count = @layout.page_count()
   while @queued_from < slot_count and not @memory.is_missing(@layout.page_in[@queued_from]) {
     @queued_from += 1
@@ -171,13 +193,17 @@ fn Restore.next_background_read(edit self) -> Read? {
   first = @queued_from
   if first == slot_count { return none }
   end = min(first + @background_pages, slot_count)
-  @queued_from = end
   Read { first, end, done_at: @idle_since + @speed.time_to_read((end - first) * page_size) }
 }
 
 // Hands the pages of a finished read to the memory, each at its own address.
 fn Restore.deliver<E>(edit self, read: Read, fetch: fn(Size, edit [u8]) fails E) {
   claim if succeeds { @has_slots(read.first, read.end) }
+  claim every page, slot in @layout.slot_of {
+    @memory.pages[page] == old @memory.pages[page]
+      or (read.first <= slot < read.end and @memory.pages[page] is :present(_))
+  }
+
   claim only_fills_gaps(old @memory.pages, @memory.pages)
 
   for first in read.first..read.end by buffer_pages {
