@@ -20,6 +20,10 @@ pub type ReadPages = Size where it >= 1
 // A read of the slots from `first` up to `end`.
 data Read { first: Size, end: Size, done_at: Nanos }
 
+spec fn began_at(read: Read, speed: Speed) -> Int {
+  read.done_at - speed.time_to_read(Size.of((read.end - read.first) * page_size) else 0)
+}
+
 pub data Stats {
   batch_wait: Nanos = 0,
   fault_wait: Nanos = 0,
@@ -44,6 +48,8 @@ pub type Restore {
   claim @memory.pages.size == @layout.page_in.size
   // No missing page is ever left off the queue.
   claim @queued_from <= @layout.page_in.size and @has_slots(0, @queued_from)
+  // No read is in progress that began at this very moment, so a fault now would win the tie.
+  claim if @in_progress is some(read) { began_at(read, @speed) < @now }
   claim every method { @layout == old @layout and @speed == old @speed }
 
 // Reads the opening batch, along with the `head_size` bytes of header and table in front of it.
@@ -84,6 +90,11 @@ pub fn Restore.apply<E>(edit self, event: Event, fetch: fn(Size, edit [u8]) fail
     was is :missing or changes(event, page) or @memory.pages[page] == was
   }
 
+  // No background read begins once the event is due, until the last of its faults has been served.
+  claim before Restore.next_background_read(restore) {
+    restore.idle_since < event.micros * 1000 + old (@stats.batch_wait + @stats.fault_wait)
+  }
+
   @run_until(from_micros(event.micros) + @stats.batch_wait + @stats.fault_wait, fetch)
   for page in event.first_page()..event.end_page() {
     if event.action is not :release(_) and @memory.is_missing(page) { @fault(page, fetch) }
@@ -117,10 +128,10 @@ fn Restore.touch(edit self, page: Size, event: Event) {
 // Stops the process until a missing page has arrived. The read in progress can't be interrupted,
 // and may bring the page. If it doesn't, the page is read next.
 fn Restore.fault<E>(edit self, page: Size, fetch: fn(Size, edit [u8]) fails E) {
-  // Nothing is taken off the background queue, and nothing else is read in the meantime.
+  // Nothing is taken off the background queue, and only a read that began earlier goes first.
   claim @queued_from == old @queued_from
   claim before Restore.deliver(_, read, _) {
-    read == old @in_progress
+    (read == old @in_progress and began_at(read, old @speed) < old @now)
       or (read.first == old @layout.slot_of[page] and read.end == read.first + 1)
   }
 
@@ -157,6 +168,7 @@ fn Restore.run_until<E>(edit self, time: Nanos, fetch: fn(Size, edit [u8]) fails
   require time >= @now
   claim only_fills_gaps(old @memory.pages, @memory.pages)
 
+  @now = time
   loop {
     if @in_progress is none and @idle_since < time { @in_progress = @next_background_read() }
     read = @in_progress else break
@@ -164,8 +176,6 @@ fn Restore.run_until<E>(edit self, time: Nanos, fetch: fn(Size, edit [u8]) fails
     @in_progress = none
     @deliver(read, fetch)
   }
-
-  @now = time
 }
 
 // Loads what's still missing once the process has answered. This doesn't move `now`.
@@ -183,7 +193,10 @@ pub fn Restore.finish<E>(edit self, fetch: fn(Size, edit [u8]) fails E) {
 // Returns the read at the front of the background queue. It begins at a missing page, but may span
 // others that aren't missing, since splitting it would pay the latency twice.
 fn Restore.next_background_read(edit self) -> Read? {
-  claim if result is none { @queued_from == @layout.page_in.size }
+  claim match result {
+    some(read) => began_at(read, @speed) == @idle_since
+    none => @queued_from == @layout.page_in.size
+  }
 
   slot_count = @layout.page_count()
   while @queued_from < slot_count and not @memory.is_missing(@layout.page_in[@queued_from]) {
