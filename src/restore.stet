@@ -8,7 +8,7 @@
 import crc
 import ./layout { Layout }
 import ./memory { Memory, only_fills_gaps }
-import ./pages { page_size }
+import ./pages { is_same_page, page_size }
 import ./storage { Nanos, Speed, from_micros }
 import ./trace { Event }
 
@@ -70,6 +70,10 @@ pub fn Restore.new<E>(
   claim if succeeds {
     result.now == speed.time_to_read(head_size + layout.batch_size * page_size)
       and result.stats.batch_wait == result.now
+  }
+
+  claim every snapshot: List<u8> {
+    if succeeds and has_served(layout, snapshot) { result.memory.flat(snapshot) == snapshot }
   }
 
   memory = Memory(layout.page_count())
@@ -142,6 +146,7 @@ fn Restore.fault<E>(edit self, page: Size, fetch: fn(Size, edit [u8]) fails E) {
   }
 
   claim only_fills_gaps(old @memory.pages, @memory.pages)
+  claim if succeeds { keeps_bytes(old @memory, @memory, @layout) }
 
   var ready_at = @now
   if @in_progress.take() is some(read) {
@@ -167,6 +172,7 @@ fn Restore.fault<E>(edit self, page: Size, fetch: fn(Size, edit [u8]) fails E) {
 fn Restore.run_until<E>(edit self, time: Nanos, fetch: fn(Size, edit [u8]) fails E) {
   require time >= @now
   claim only_fills_gaps(old @memory.pages, @memory.pages)
+  claim if succeeds { keeps_bytes(old @memory, @memory, @layout) }
 
   @now = time
   loop {
@@ -185,6 +191,7 @@ pub fn Restore.finish<E>(edit self, fetch: fn(Size, edit [u8]) fails E) {
   }
 
   claim only_fills_gaps(old @memory.pages, @memory.pages)
+  claim if succeeds { keeps_bytes(old @memory, @memory, @layout) }
 
   if @in_progress.take() is some(read) { @deliver(read, fetch) }
   while @next_background_read() is some(read) { @deliver(read, fetch) }
@@ -218,10 +225,11 @@ fn Restore.deliver<E>(edit self, read: Read, fetch: fn(Size, edit [u8]) fails E)
   }
 
   claim only_fills_gaps(old @memory.pages, @memory.pages)
+  claim if succeeds { keeps_bytes(old @memory, @memory, @layout) }
 
   for first in read.first..read.end by buffer_pages {
     count = min(buffer_pages, read.end - first)
-    fetch(first, edit @buffer[..count * page_size])
+    read_slots(first, edit @buffer[..count * page_size], fetch)
     for i in 0..count {
       saved = @buffer[i * page_size..(i + 1) * page_size]
       if not @memory.install(@layout.page_in[first + i], saved) { @stats.dropped_pages += 1 }
@@ -229,6 +237,27 @@ fn Restore.deliver<E>(edit self, read: Read, fetch: fn(Size, edit [u8]) fails E)
   }
 
   @idle_since = read.done_at
+}
+
+// Every call of `fetch` goes through here, so that claims can speak of what it gave.
+fn read_slots<E>(first: Size, edit into: [u8], fetch: fn(Size, edit [u8]) fails E) {
+  fetch(first, edit into)
+}
+
+// Whether, in each read so far, every slot held the page of this snapshot that the layout gives it.
+pub spec fn has_served(layout: Layout, snapshot: [u8]) -> Bool {
+  snapshot.size == layout.page_in.size * page_size and every read_slots(first, into, _) returned _ {
+    every i in 0..min(into.size / page_size, layout.page_in.size - first) {
+      is_same_page(into, i, snapshot, layout.page_in[first + i])
+    }
+  }
+}
+
+// Whether each page that has arrived got the bytes that the snapshot has at its address.
+spec fn keeps_bytes(was: Memory, now: Memory, layout: Layout) -> Bool {
+  every snapshot: List<u8> {
+    if has_served(layout, snapshot) { now.flat(snapshot) == was.flat(snapshot) }
+  }
 }
 
 // Whether no page in the slots from `first` up to `end` is missing.
