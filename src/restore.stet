@@ -6,6 +6,7 @@
 // Each method takes `fetch`, which fills a buffer with the pages in the slots from a given one on.
 
 import crc
+import ./flat
 import ./layout { Layout }
 import ./memory { Memory, only_fills_gaps }
 import ./pages { is_same_page, page_size }
@@ -99,11 +100,40 @@ pub fn Restore.apply<E>(edit self, event: Event, fetch: fn(Size, edit [u8]) fail
     restore.idle_since < event.micros * 1000 + old (@stats.batch_wait + @stats.fault_wait)
   }
 
+  // The process changes and reads just the bytes that it would if everything had been loaded first.
+  claim every snapshot: List<u8> {
+    if succeeds and has_served(@layout, snapshot) and event.fits(@layout.page_in.size) {
+      @has_done(event, 0, snapshot.size, old self, snapshot)
+    }
+  }
+
   @run_until(from_micros(event.micros) + @stats.batch_wait + @stats.fault_wait, fetch)
   for page in event.first_page()..event.end_page() {
+    invariant @layout == old @layout
+    invariant every snapshot: List<u8> {
+      if has_served(@layout, snapshot) and event.fits(@layout.page_in.size) {
+        @has_done(event, 0, page * page_size, old self, snapshot)
+      }
+    }
+
     if event.action is not :release(_) and @memory.is_missing(page) { @fault(page, fetch) }
     @touch(page, event)
   }
+}
+
+// Whether the memory and the checksum have come from `was` as a flat memory's would, by the part of
+// an event that's from `from` up to `to`.
+spec fn Restore.has_done(
+  self,
+  event: Event,
+  from: Int,
+  to: Int,
+  was: Restore,
+  snapshot: [u8],
+) -> Bool {
+  bytes = was.memory.flat(snapshot)
+  flat.is_applied(event, from, to, bytes, @memory.flat(snapshot))
+    and @stats.read_checksum == flat.checksum_after(event, from, to, bytes, was.stats.read_checksum)
 }
 
 spec fn changes(event: Event, page: Int) -> Bool {
@@ -114,6 +144,12 @@ spec fn changes(event: Event, page: Int) -> Bool {
 
 // Does the part of an event that falls in one page.
 fn Restore.touch(edit self, page: Size, event: Event) {
+  claim every snapshot: List<u8> {
+    if event.fits(@layout.page_in.size) and event.touches(page) {
+      @has_done(event, page * page_size, (page + 1) * page_size, old self, snapshot)
+    }
+  }
+
   page_start = page * page_size
   from = max(event.address, page_start)
   to = min(event.end_address(), page_start + page_size)

@@ -50,6 +50,13 @@ pub spec fn Event.touches(self, page: Int) -> Bool {
   @address < (page + 1) * page_size and page * page_size < @address + size
 }
 
+// Whether the event is inside a snapshot of this many pages, and only releases whole ones.
+pub spec fn Event.fits(self, page_count: Int) -> Bool {
+  @size() > 0
+    and @address + @size() <= page_count * page_size
+    and if @action is :release(size) { @address % page_size == 0 and size % page_size == 0 }
+}
+
 // Reads the lines of one trace, in order.
 pub type Parser { pub readonly page_count: PageCount, latest_micros: Int = 0 }
 
@@ -60,6 +67,8 @@ pub fn Parser.parse(edit self, line: [u8]) -> Event? fails Problem {
   claim if succeeds and result is some(event) {
     event.first_page() < event.end_page() <= @page_count and event.micros >= old @latest_micros
   }
+
+  claim if succeeds and result is some(event) { event.fits(@page_count) }
 
   var words = line[..line.find_or_end('#')].words()
   time = try words.next()
