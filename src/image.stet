@@ -241,8 +241,33 @@ fn read_head(file: io.File) -> (Size, List<Bool>) {
   (head_size, address_table.decode(runs, page_count) else fail Problem.damaged_table)
 }
 
+// Whether a file with these contents has each page of a snapshot where this image looks for it.
+pub spec fn Image.stores(self, contents: [u8], snapshot: [u8]) -> Bool {
+  snapshot.size == @layout.page_in.size * page_size
+    and contents.size == @head_size + snapshot.size
+    and every slot, page in @layout.page_in {
+      is_same_page(contents[@head_size..], slot, snapshot, page)
+    }
+}
+
+// An image that `write` made, and that `open` has read the head of, leads back to the snapshot.
+pub proof fn reads_back(image: Image, contents: [u8], snapshot: [u8], in_batch: [Bool]) {
+  require is_image_of(contents, snapshot, in_batch)
+  require image.layout.is_for(in_batch), image.head_size == head_size_of(in_batch)
+  claim image.stores(contents, snapshot)
+}
+
 // Fills `into` with the pages in the slots from `first` on.
 pub fn Image.read_slots(self, first: PageCount, edit into: [u8]) {
+  claim never uses files except [files.read]
+  claim every contents: List<u8> {
+    every snapshot: List<u8> {
+      if succeeds and io.holds(@file.name, contents) and @stores(contents, snapshot) {
+        @layout.has_pages_of(snapshot, first, into)
+      }
+    }
+  }
+
   read_fully(@file, @head_size + first * page_size, edit into)
 }
 

@@ -1,7 +1,7 @@
 // Where each page lies in an image. A slot is a page's position there: the opening batch has the
 // first slots and the other pages have the rest, and both parts are in address order.
 
-import ./pages { PageCount }
+import ./pages { PageCount, is_same_page, page_size }
 
 pub type Layout {
   pub readonly batch_size: Size,
@@ -26,6 +26,13 @@ pub spec fn slot_for(in_batch: [Bool], page: Int) -> Int {
 pub spec fn Layout.is_for(self, in_batch: [Bool]) -> Bool {
   @slot_of.size == in_batch.size and every page, slot in @slot_of {
     slot == slot_for(in_batch, page) and (slot < @batch_size) == in_batch[page]
+  }
+}
+
+// Whether `bytes` has the snapshot's pages for the slots from `first` on.
+pub spec fn Layout.has_pages_of(self, snapshot: [u8], first: Size, bytes: [u8]) -> Bool {
+  every i in 0..min(bytes.size / page_size, @page_in.size - first) {
+    is_same_page(bytes, i, snapshot, @page_in[first + i])
   }
 }
 

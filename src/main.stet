@@ -92,6 +92,23 @@ fn learn(traces: [cli.File], page_count: PageCount) -> Tally {
 }
 
 fn replay(image_file: cli.File, trace_file: cli.File, options: RestoreOptions) -> Text {
+  // The replay has the image's own layout and head, and only gets events that fit its memory.
+  claim before Restore.new(layout, head_size, _, _, _) {
+    any image.open(_) returned opened { layout == opened.layout and head_size == opened.head_size }
+  }
+
+  claim before Restore.apply(replayed, event, _) { event.fits(replayed.memory.pages.size) }
+
+  // Nothing is saved or reported until every page is there, from an image that hasn't changed.
+  claim before save_memory(memory, _) {
+    image.Image.fail_if_changed returned _ and every page in memory.pages { page is not :missing }
+  }
+
+  claim before report.of_restore(done, _) {
+    image.Image.fail_if_changed returned _
+      and every page in done.memory.pages { page is not :missing }
+  }
+
   if options.out is some(out) { refuse_to_overwrite([image_file, trace_file], out) }
 
   source = image.open(io.open(image_file.path())) catch image.Problem(problem) {

@@ -9,7 +9,7 @@ import crc
 import ./flat
 import ./layout { Layout }
 import ./memory { Memory, only_fills_gaps }
-import ./pages { is_same_page, page_size }
+import ./pages { page_size }
 import ./storage { Nanos, Speed, from_micros }
 import ./trace { Event }
 
@@ -281,12 +281,9 @@ fn read_slots<E>(first: Size, edit into: [u8], fetch: fn(Size, edit [u8]) fails 
 }
 
 // Whether, in each read so far, every slot held the page of this snapshot that the layout gives it.
-pub spec fn has_served(layout: Layout, snapshot: [u8]) -> Bool {
-  snapshot.size == layout.page_in.size * page_size and every read_slots(first, into, _) returned _ {
-    every i in 0..min(into.size / page_size, layout.page_in.size - first) {
-      is_same_page(into, i, snapshot, layout.page_in[first + i])
-    }
-  }
+spec fn has_served(layout: Layout, snapshot: [u8]) -> Bool {
+  snapshot.size == layout.page_in.size * page_size
+    and every read_slots(first, into, _) returned _ { layout.has_pages_of(snapshot, first, into) }
 }
 
 // Whether each page that has arrived got the bytes that the snapshot has at its address.
