@@ -39,19 +39,4 @@ pub proof fn checksum_extends(event: Event, page: Int, memory: [u8], checksum: u
     memory,
     checksum_after(event, 0, page * page_size, memory, checksum),
   )
-
-  end = min(min((page + 1) * page_size, event.end_address()), memory.size)
-  if event.address < page * page_size < end {
-    checksum_splits(checksum, memory[event.address..end], page * page_size - event.address)
-  }
-}
-
-proof fn checksum_splits(checksum: u32, data: [u8], at: Int) {
-  require 0 <= at <= data.size
-  claim crc.crc32c_of(crc.crc32c_of(checksum, data[..at]), data[at..])
-    == crc.crc32c_of(checksum, data)
-
-  castagnoli = u32(0x82f6_3b78)
-  crc.register_after_split(~checksum, castagnoli, data, at, data.size - at)
-  crc.register_after_prefix(~checksum, castagnoli, data, at, at)
 }

@@ -77,13 +77,9 @@ pub proof fn damage_shows(bytes: [u8], at: Size, byte: u8) {
   claim not is_intact(bytes.with_item_at(at, byte))
 
   head_size = head_size_for(bytes.load_le64(table_size_at))
-  changed = bytes.with_item_at(at, byte)
   if at >= page_count_at {
     checked = bytes[page_count_at..head_size]
     crc.crc32c_shows_change(0, checked, at - page_count_at, byte)
-    prove changed[page_count_at..head_size] == checked.with_item_at(at - page_count_at, byte)
-  } else {
-    prove changed[page_count_at..head_size] == bytes[page_count_at..head_size]
   }
 }
 
@@ -155,7 +151,6 @@ fn gather(snapshot: io.File, layout: Layout, first: Size, edit into: [u8]) {
   count = into.size / page_size
   var done = 0
   while done < count {
-    invariant 0 <= done <= count and (done == 0 or first + done <= layout.page_in.size)
     invariant every contents: List<u8> {
       if io.holds(snapshot.name, contents) {
         every i in 0..done { is_same_page(into, i, contents, layout.page_in[first + i]) }

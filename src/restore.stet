@@ -109,7 +109,6 @@ pub fn Restore.apply<E>(edit self, event: Event, fetch: fn(Size, edit [u8]) fail
 
   @run_until(from_micros(event.micros) + @stats.batch_wait + @stats.fault_wait, fetch)
   for page in event.first_page()..event.end_page() {
-    invariant @layout == old @layout
     invariant every snapshot: List<u8> {
       if has_served(@layout, snapshot) and event.fits(@layout.page_in.size) {
         @has_done(event, 0, page * page_size, old self, snapshot)
