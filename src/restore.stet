@@ -263,9 +263,20 @@ fn Restore.deliver<E>(edit self, read: Read, fetch: fn(Size, edit [u8]) fails E)
   claim if succeeds { keeps_bytes(old @memory, @memory, @layout) }
 
   for first in read.first..read.end by buffer_pages {
+    // Without these invariants, the proof takes a long search.
+    invariant keeps_bytes(old @memory, @memory, @layout)
+
     count = min(buffer_pages, read.end - first)
     read_slots(first, edit @buffer[..count * page_size], fetch)
     for i in 0..count {
+      // The buffer holds these slots' pages, so each one that's installed changes no byte.
+      invariant keeps_bytes(old @memory, @memory, @layout)
+      invariant every snapshot: List<u8> {
+        if has_served(@layout, snapshot) {
+          @layout.has_pages_of(snapshot, first, @buffer[..count * page_size])
+        }
+      }
+
       saved = @buffer[i * page_size..(i + 1) * page_size]
       if not @memory.install(@layout.page_in[first + i], saved) { @stats.dropped_pages += 1 }
     }
