@@ -24,5 +24,5 @@
 - The process answers at its trace's last event. The background reads then go on until no page is missing.
 - A trace's times can't go back, and its sizes can't be zero or reach past the snapshot. The first bad line stops the command, and nothing is written.
 - A snapshot has to be a regular file of whole pages, and smaller than 16 TiB.
-- If the snapshot changes size during a pack or is rewritten during its copy, or the image is rewritten during a restore, the command stops and nothing is written. Replacing either by a rename, as `pack` does, is harmless.
+- If the snapshot changes size while the traces are read, or is rewritten while it's copied, or the image is rewritten during a replay, the command stops and nothing is written. Replacing either by a rename, as `pack` does, is harmless.
 - `--out` replaces a file that's already there, unless that's one of the inputs.

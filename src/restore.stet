@@ -269,8 +269,10 @@ fn Restore.deliver<E>(edit self, read: Read, fetch: fn(Size, edit [u8]) fails E)
     count = min(buffer_pages, read.end - first)
     read_slots(first, edit @buffer[..count * page_size], fetch)
     for i in 0..count {
-      // The buffer holds these slots' pages, so each one that's installed changes no byte.
+      // Installing a page changes no byte that the process could see.
       invariant keeps_bytes(old @memory, @memory, @layout)
+
+      // That's because the buffer holds these slots' own pages.
       invariant every snapshot: List<u8> {
         if has_served(@layout, snapshot) {
           @layout.has_pages_of(snapshot, first, @buffer[..count * page_size])
