@@ -1,9 +1,10 @@
 // These tests run the real main on a simulated machine.
 import crc
+import file_details
 import sim
 import server/scenarios {
-  CommandResult, check_all_or_nothing, check_concurrent, read_file, read_file_bytes, run_command,
-  wait, write_file,
+  CommandResult, check_all_or_nothing, check_concurrent, main_host, read_file, read_file_bytes,
+  run_command, wait, write_file,
 }
 import ./helpers { sample_snapshot }
 import ./plain { SmallRead, Step, model_pages }
@@ -234,6 +235,20 @@ test "restore refuses bad input, and writes nothing" with scenarios {
     bad_option = each("--bandwidth 0", "--read-size 4095", "--latency=-1us")
     expect run_command("restore image a -o memory {bad_option}").exit_code == 2
     expect read_file_bytes("memory") is none
+  })
+}
+
+fn mode_of(path: Path) -> Int? {
+  main_host().run_function(() => file_details.metadata(path, follow: true)?.mode)
+}
+
+test "other users can't read a private snapshot's memory from the outputs" with scenarios {
+  with_tool(() => {
+    main_host().run_function(() => file_details.chmod("snap", 0o600))
+    pack_image()
+    expect mode_of("image") == 0o600
+    expect run_command("restore image a -o memory").exit_code == 0
+    expect mode_of("memory") == 0o600
   })
 }
 
