@@ -26,3 +26,4 @@
 - A snapshot has to be a regular file of whole pages, and smaller than 16 TiB.
 - If the snapshot changes size while the traces are read, or is rewritten while it's copied, or the image is rewritten during a replay, the command stops and nothing is written. Replacing either by a rename, as `pack` does, is harmless.
 - `--out` replaces a file that's already there, unless that's one of the inputs.
+- A new image or saved memory can be read only by its owner, as a core dump can. One that replaces a file keeps that file's permissions.

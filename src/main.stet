@@ -173,6 +173,7 @@ fn report_error(exit_code: u8, message: Str) -> u8 {
 }
 
 fn main() -> u8 {
+  system.private_file_modes()  // Every output holds a process's memory, and so its secrets.
   command = cli.read<Command>("lazy-restore") catch e { return cli.report(e) }
   summary = run(command) catch failure {
     return match failure {
