@@ -75,6 +75,15 @@ fn pack_image() {
   expect run_command("pack snap a b -o image --budget 8K").exit_code == 0
 }
 
+test "an image isn't packed again as if it were a snapshot" with scenarios {
+  with_tool(() => {
+    pack_image()
+    expect run_command("pack image a -o again")
+      == refusal(1, "image: this is an image made by `pack`, and not a snapshot")
+    expect read_file_bytes("again") is none
+  })
+}
+
 // The header and pages 2 and 5 take 4 ms. Pages 0 and 1 are then read until 7 ms, so the fault on
 // page 7 at 4.5 ms ends at 9 ms. Pages 3 and 4 take until 12 ms, and pages 6 and 7 until 15 ms.
 test "restore reports the waits and saves the memory, as worked by hand" with scenarios {
