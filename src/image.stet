@@ -52,11 +52,15 @@ pub spec fn has_head(bytes: [u8], in_batch: [Bool]) -> Bool {
 
 pub spec fn head_size_of(in_batch: [Bool]) -> Int { head_size_for(table_of(in_batch).size) }
 
+// Whether these bytes have the head and the size of an image with that batch.
+spec fn is_whole_image(bytes: [u8], in_batch: [Bool]) -> Bool {
+  has_head(bytes, in_batch) and bytes.size == head_size_of(in_batch) + in_batch.size * page_size
+}
+
 // Whether these bytes are the image of a snapshot, with that batch.
 pub spec fn is_image_of(bytes: [u8], snapshot: [u8], in_batch: [Bool]) -> Bool {
-  has_head(bytes, in_batch)
+  is_whole_image(bytes, in_batch)
     and snapshot.size == in_batch.size * page_size
-    and bytes.size == head_size_of(in_batch) + snapshot.size
     and every page in 0..in_batch.size {
       is_same_page(bytes[head_size_of(in_batch)..], slot_for(in_batch, page), snapshot, page)
     }
@@ -85,6 +89,15 @@ pub proof fn damage_shows(bytes: [u8], at: Size, byte: u8) {
 
 // Returns how many pages a snapshot has. It's a plain dump of memory, starting at address 0.
 pub fn count_pages(snapshot: io.File) -> PageCount {
+  claim never uses files except [files.read]
+
+  // Nothing that `write` makes is taken for a snapshot.
+  claim every contents: List<u8> {
+    every in_batch: List<Bool> {
+      if succeeds and io.holds(snapshot.name, contents) { not is_whole_image(contents, in_batch) }
+    }
+  }
+
   if snapshot.stat().kind is not :file { fail Problem.not_a_file }
   size = snapshot.size()
   if size % page_size != 0 { fail Problem.partial_page }
@@ -192,9 +205,7 @@ pub fn open(take file: io.File) -> Image {
   // A whole image is accepted, and has the batch that it was packed with.
   claim every contents: List<u8> {
     every in_batch: List<Bool> {
-      if io.holds(file.name, contents)
-          and has_head(contents, in_batch)
-          and contents.size == head_size_of(in_batch) + in_batch.size * page_size {
+      if io.holds(file.name, contents) and is_whole_image(contents, in_batch) {
         fails io.Error
           or (succeeds
             and result.layout.is_for(in_batch)

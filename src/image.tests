@@ -77,3 +77,11 @@ test "a snapshot has whole pages" {
   expect count_pages(file_of(sample_snapshot(2))) == 2
   expect count_pages(file_of("abc")) fails Problem.partial_page
 }
+
+test "memory that only resembles an image is still a snapshot" (in_batch: List<Bool>) {
+  image = packed(in_batch)
+  pages = image.size / page_size
+  expect count_pages(file_of(image + sample_snapshot(1))) == pages + 1
+  expect count_pages(file_of(sample_snapshot(1) + image)) == pages + 1
+  expect count_pages(file_of(concat([magic, sample_snapshot(pages)[magic.size..]]))) == pages
+}

@@ -61,6 +61,11 @@ fn pack(snapshot_file: cli.File, traces: [cli.File], options: PackOptions) -> Te
 
   claim if succeeds { image.write returned _ }
 
+  // Only a file that has been accepted as a snapshot is packed.
+  claim before image.write(packed, _, _) {
+    any image.count_pages(counted) returned _ { counted.name == packed.name }
+  }
+
   refuse_to_overwrite([snapshot_file] + traces, options.out)
 
   snapshot = io.open(snapshot_file.path())
