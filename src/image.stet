@@ -25,6 +25,7 @@ pub table Problem | message: Str {
   not_a_file      | "a snapshot has to be a regular file"
   partial_page    | "a snapshot's size has to be a multiple of 4096 bytes"
   too_large       | "a snapshot has to be smaller than 16 TiB"
+  already_packed  | "this is an image made by `pack`, and not a snapshot"
   not_an_image    | "this isn't an image made by `pack`"
   wrong_size      | "the image isn't the size that its header gives"
   damaged_table   | "the image's header or table is damaged"
@@ -101,7 +102,14 @@ pub fn count_pages(snapshot: io.File) -> PageCount {
   if snapshot.stat().kind is not :file { fail Problem.not_a_file }
   size = snapshot.size()
   if size % page_size != 0 { fail Problem.partial_page }
+  if is_image(snapshot) { fail Problem.already_packed }
   PageCount.of(size / page_size) else fail Problem.too_large
+}
+
+// Memory can begin with any bytes, even `magic`, so the size and the checksum have to fit too.
+fn is_image(file: io.File) -> Bool {
+  _ = read_head(file) catch Problem(_) { return false }
+  true
 }
 
 // Passes the image to `add`, a piece at a time. The result is all of those pieces, for proofs.
