@@ -333,6 +333,26 @@ test "an image that changes during a restore never gives a mixed memory" with sc
   })
 }
 
+// The comment keeps the two writes from being read at once.
+fn long_trace(byte: Str) -> Text {
+  "0 write 0 {byte}\n#{" ".repeat(20_000)}\n0 write 1 {byte}\n"
+}
+
+test "a trace that changes during a restore never gives a mixed memory" with scenarios {
+  with_tool(() => {
+    pack_image()
+    write_file("c", long_trace("aa"))
+    ended = run_while_rewriting("restore image c -o memory {slow_storage}", "c", long_trace("bb"))
+    if ended.exit_code == 0 {
+      expect read_file_bytes("memory") is some(bytes)
+        and (bytes[..2] == [0xaa, 0xaa] or bytes[..2] == [0xbb, 0xbb])
+    } else {
+      expect ended == refusal(2, "c: it has changed since it was read")
+      expect read_file_bytes("memory") is none
+    }
+  })
+}
+
 table Concurrent | arguments: Str {
   pack_first     | "pack snap a -o image"
   pack_second    | "pack snap b -o image"
