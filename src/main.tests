@@ -353,6 +353,38 @@ test "a trace that changes during a restore never gives a mixed memory" with sce
   })
 }
 
+// Each place where a command takes a trace, which is named c here.
+table TraceUse | arguments: Str {
+  packed_first | "pack snap c a -o out"
+  packed_last  | "pack snap a c -o out"
+  replayed     | "restore image c -o out"
+}
+
+// Returns a trace that writes to three pages, on lines that take several reads in all.
+fn trace_from(first_page: Int, line_size: Size) -> Text {
+  lines = List.filled_by(3, i => "{i} write {(first_page + i) * 4096} {"ab".repeat(line_size / 2)}")
+  lines.join("\n")
+}
+
+// The new version is shorter, as long, longer, or the old one with more on its last line.
+test "a command answers for one whole version of a trace, or says that it changed" with scenarios {
+  command = each(TraceUse.all).arguments
+  was = trace_from(3, 3000)
+  next = each(trace_from(4, 2000), trace_from(4, 3000), trace_from(4, 4000), "{was}cd\n")
+  with_tool(() => {
+    pack_image()
+    var allowed = [next, was].map(version => {
+      write_file("c", version)
+      (run_command(command), read_file_bytes("out"))
+    })
+
+    write_file("out", "as it was")
+    allowed.push((refusal(2, "c: it has changed since it was read"), read_file_bytes("out")))
+    ended = run_while_rewriting(command, "c", next)
+    expect allowed.has((ended, read_file_bytes("out")))
+  })
+}
+
 table Concurrent | arguments: Str {
   pack_first     | "pack snap a -o image"
   pack_second    | "pack snap b -o image"
