@@ -24,6 +24,6 @@
 - The process answers at its trace's last event. The background reads then go on until no page is missing.
 - A trace's times can't go back, and its sizes can't be zero or reach past the snapshot. The first bad line stops the command, and nothing is written.
 - A snapshot has to be a regular file of whole pages, and smaller than 16 TiB. It can't be an image. To get an image's snapshot back, restore it with an empty trace and `--out`.
-- If the snapshot changes size while the traces are read, or is rewritten while it's copied, or the image is rewritten during a replay, the command stops and nothing is written. Replacing either by a rename, as `pack` does, is harmless.
+- If the snapshot changes size while the traces are read, or is rewritten while it's copied, or the image is rewritten during a replay, or a trace changes while it's read, the command stops and nothing is written. To use a trace that's still being recorded, pipe it in. Replacing a file by a rename, as `pack` does, is harmless.
 - `--out` replaces a file that's already there, unless that's one of the inputs.
 - A new image or saved memory can be read only by its owner, as a core dump can. One that replaces a file keeps that file's permissions.

@@ -42,7 +42,7 @@ To see what the learning is worth, pack with `--budget 0`. The same start then h
 | | `--bandwidth SIZE` | 500M | How much the storage reads in a second |
 | | `--read-size SIZE` | 128K | The most that one background read fetches |
 
-The exit code is 1 for a bad snapshot, trace or image, and 2 for a bad command line or a file that can't be read or written, or a snapshot or an image that changes while it's being read.
+The exit code is 1 for a bad snapshot, trace or image, and 2 for a bad command line or a file that can't be read or written, or an input that changes while it's being read.
 
 ## Files
 
@@ -86,5 +86,5 @@ These are about the calls that return, so they don't rule out a panic or an endl
 
 ## What's checked as it runs
 
-- That the snapshot or the image didn't change while it was being read. This goes by the file's size and time, so it misses a change that keeps both. Tests rewrite the file before each of a command's file operations.
+- That the snapshot, the image or a trace didn't change while it was being read. This goes by the file's size and time, so it misses a change that keeps both. Tests rewrite the file before each of a command's file operations.
 - That the process never reads or writes a page that's still missing, which would be a panic.

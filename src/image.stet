@@ -10,6 +10,7 @@
 import crc
 import io
 import ./address_table { table_of }
+import ./inputs { check_unchanged }
 import ./layout { Layout, slot_for }
 import ./pages { PageCount, is_same_page, page_size }
 
@@ -288,10 +289,6 @@ pub fn Image.read_slots(self, first: PageCount, edit into: [u8]) {
 // Call this after the last read. If the file has been rewritten since it was opened, the pages may
 // not be the ones that its table was made for.
 pub fn Image.fail_if_changed(self) { check_unchanged(@file, @opened_as) }
-
-fn check_unchanged(file: io.File, opened_as: io.Stat) {
-  if file.stat() != opened_as { fail file.error(:changed) }
-}
 
 // The file's size has been checked, so it can only end early if it has changed since.
 fn read_fully(file: io.File, at: Int, edit into: [u8]) {

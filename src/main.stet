@@ -6,6 +6,7 @@ import system
 import ./batch { MinStarts, Tally }
 import ./byte_size { ByteSize }
 import ./image
+import ./inputs { check_unchanged }
 import ./memory { Memory }
 import ./pages { PageCount, page_size }
 import ./report
@@ -155,15 +156,22 @@ fn refuse_to_overwrite(inputs: [cli.File], out: cli.File) {
 
 // Reads a trace a line at a time, so that its length doesn't matter.
 fn each_event<E>(file: cli.File, page_count: PageCount, handle: fn(Event) fails E) {
+  input = io.open(file.path())
+  opened_as = input.stat()
   var parser = trace.Parser(page_count), line_number = 0
-  io.reader(file.path()).each_line(line => {
+  input.reader().each_line(line => {
     line_number += 1
     event = parser.parse(line) catch problem {
       fail BadInput { place: "{file}:{line_number}", message: problem.message }
     }
 
     if event is some(happened) { handle(happened) }
-  })
+  }) catch failure {
+    check_unchanged(input, opened_as)  // Parts of two good traces could look like a bad one.
+    fail failure
+  }
+
+  check_unchanged(input, opened_as)
 }
 
 fn run(command: Command) -> Text {
