@@ -1,9 +1,13 @@
 # Notes
 
 ## Open questions
+- **Should an image's pages have checksums?** They don't, so an image with a damaged page, or a half-finished copy of the full size, restores the wrong bytes and exits with 0. Checksums need a new format. One for each page would add 256 KiB to the opening read of a 256 MiB snapshot, against the spec's "compact table". One for them all would only be checked after the process has run.
+- **Must a change that keeps a file's size and time be noticed?** It isn't. `cp -p` of an image with the same time over one that's being restored, or a write through `mmap` to a snapshot that's being packed, gives a mix and exits with 0. Checksums would catch the first, and reading the snapshot twice would usually catch the second. The file's ctime would catch the first too, but would refuse a harmless `mv` or `chmod`.
+- **Is a trace that's named twice one start or two?** Two, so patterns that overlap give its pages more weight, and can meet `--min-starts` alone. It could be refused.
+- **Must a snapshot that's larger than the machine's memory be restored?** It can't be: `restore` holds every page, even without `--out`. It could keep only those that the process changed.
 - **Does a page that only a few starts need belong in the batch?** The spec speaks of "the pages that most starts touch", and also of "the most frequently needed pages that fit its budget". The second decides: while there's room, one start is enough. `--min-starts` asks for more.
 - **May the process run while the opening batch is on its way?** The spec doesn't say. It doesn't: it resumes when the batch has arrived, and that time counts as waiting.
-- **Can a fault interrupt a read that has begun?** The spec only puts it ahead of *queued* reads, so it waits for the one in progress.
+- **Can a fault interrupt a read that has begun?** The spec only puts it ahead of *queued* reads, so it waits for the one in progress. With `--read-size 1G`, that takes the README's saving from 97.8% to 0.4%.
 
 ## What must always hold
 1. A page that arrives in the background never overwrites one that my process has changed or released.
@@ -24,6 +28,9 @@
 - The process answers at its trace's last event. The background reads then go on until no page is missing.
 - A trace's times can't go back, and its sizes can't be zero or reach past the snapshot. The first bad line stops the command, and nothing is written.
 - A snapshot has to be a regular file of whole pages, and smaller than 16 TiB. It can't be an image. To get an image's snapshot back, restore it with an empty trace and `--out`.
-- If the snapshot changes size while the traces are read, or is rewritten while it's copied, or the image is rewritten during a replay, or a trace changes while it's read, the command stops and nothing is written. To use a trace that's still being recorded, pipe it in. Replacing a file by a rename, as `pack` does, is harmless.
+- If the snapshot changes size while the traces are read, or is rewritten while it's copied, or the image is rewritten during a replay, or a trace changes while it's read, the command stops and nothing is written. That goes by the file's size and time. To use a trace that's still being recorded, pipe it in. Replacing a file by a rename, as `pack` does, is harmless.
 - `--out` replaces a file that's already there, unless that's one of the inputs.
 - A new image or saved memory can be read only by its owner, as a core dump can. One that replaces a file keeps that file's permissions.
+- The report is printed after `--out` is saved, so the new file stays if only the printing fails.
+- A command that's killed can leave a hidden, partial file beside `--out`. The next save to that name removes it.
+- A trace's lines end in LF or CR LF, and the last needs neither. So a trace that was cut short is accepted if its last line still makes sense.

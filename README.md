@@ -42,7 +42,7 @@ To see what the learning is worth, pack with `--budget 0`. The same start then h
 | | `--bandwidth SIZE` | 500M | How much the storage reads in a second |
 | | `--read-size SIZE` | 128K | The most that one background read fetches |
 
-The exit code is 1 for a bad snapshot, trace or image, and 2 for a bad command line or a file that can't be read or written, or an input that changes while it's being read.
+The exit code is 1 for a bad snapshot, trace or image, and 2 for a bad command line or a file that can't be read or written, or an input that changes while it's being read. It's 101 if the report can't be printed.
 
 ## Files
 
@@ -60,31 +60,32 @@ On 2 GiB and eight traces of half a million lines each, `pack` took 1.5 s and 13
 
 ## What's proved
 
-These are about the calls that return, so they don't rule out a panic or an endless loop. Those about a file suppose that it doesn't change while it's read.
+These say what's true when a command succeeds. They don't rule out a panic or an endless loop, and that good input does succeed is only tested. Those about a file suppose that it doesn't change while it's read.
 
 **Packing**
 - Each page's count is the number of starts that read or wrote it before releasing it. The batch that `pack` writes fits `--budget`, and has no page below `--min-starts`. No other page is left out while there's room, or for one that fewer starts needed. This starts from the events that were counted: getting them from the traces' text is only tested.
 - The bytes that make up an image are a header, a table that decodes to that batch, and each page of the snapshot in a slot of its own. The batch has the first slots. That these bytes, and no others, reach the file is only tested.
+- A whole image is never accepted as a snapshot.
 
 **Opening an image**
-- Unless a read fails, such an image is accepted, it has the batch that it was packed with, and reading a slot gives the snapshot's bytes for that slot's page.
-- If any one byte of a good image's header, table or padding is changed, the image is refused. Wider damage is left to the 32-bit checksum.
+- An image that `pack` made is never refused as a bad one. Once it's open, it has the batch that it was packed with, and reading a slot gives the snapshot's bytes for that slot's page.
+- If any one byte of a good image's header, table or padding is changed, the image is refused. Wider damage there is left to the 32-bit checksum. Damage to a page isn't noticed at all.
 - No line of a trace and no address table can crash the code that parses it.
 
 **Restoring**
 - The process resumes with the whole batch and no other page. No page is missing when the memory is saved or the report is made.
 - A page that arrives never alters one that the process already has, has changed or has released.
-- From when a fault begins until its page is there, nothing is read but that page and one read that had begun earlier, however long the background queue is. So a fault wins a tie with a background read.
+- From when a fault begins until its page is there, nothing is read but that page and one read that had begun earlier, however long the background queue is. So a fault wins a tie with a background read. How long the report says that a fault took is only tested.
 - If each read of a slot gives that slot's page, then each event changes the bytes, and adds those to the report's checksum, that it would if everything had been loaded first. Pages that arrive change nothing else. That the command passes the replay's reads on to the image, and gives it every event of the trace, is only tested.
 
 ## What's only tested
 
 - Both commands from end to end: the traces' text, the image's file, the saved memory, and the restore report's table, faults, late pages and checksum. These are compared with plain versions in src/plain.tests, on generated starts of 12 pages. The plain storage moves a microsecond at a time, and also checks the order of the reads. On 256 MiB, the batch and the memory are compared with Python's.
 - That lower addresses win a tie for the batch, which is compared with a plain sort.
-- By examples: the options' defaults, the time that a long table takes, the rest of both reports, and the refusal of bad input.
+- By examples: the options' defaults, the time that a long table takes, the rest of both reports, the outputs' permissions, and the refusal of bad input.
 - That a kill, a power cut or a failing disk leaves the old output or the new one.
 
 ## What's checked as it runs
 
-- That the snapshot, the image or a trace didn't change while it was being read. This goes by the file's size and time, so it misses a change that keeps both. Tests rewrite the file before each of a command's file operations.
+- That the snapshot, the image or a trace didn't change while it was being read. This goes by the file's size and time, so it misses a change that keeps both, as `cp -p` or a write through `mmap` can. Tests rewrite the file before each of a command's file operations.
 - That the process never reads or writes a page that's still missing, which would be a panic.
