@@ -2,12 +2,6 @@
 
 ## Open questions
 - **Should an image's pages have checksums?** They don't, so an image with a damaged page, or a half-finished copy of the full size, restores the wrong bytes and exits with 0. Checksums need a new format. One for each page would add 256 KiB to the opening read of a 256 MiB snapshot, against the spec's "compact table". One for them all would only be checked after the process has run.
-- **Must a change that keeps a file's size and time be noticed?** It isn't. `cp -p` of an image with the same time over one that's being restored, or a write through `mmap` to a snapshot that's being packed, gives a mix and exits with 0. Checksums would catch the first, and reading the snapshot twice would usually catch the second. The file's ctime would catch the first too, but would refuse a harmless `mv` or `chmod`.
-- **Is a trace that's named twice one start or two?** Two, so patterns that overlap give its pages more weight, and can meet `--min-starts` alone. It could be refused.
-- **Must a snapshot that's larger than the machine's memory be restored?** It can't be: `restore` holds every page, even without `--out`. It could keep only those that the process changed.
-- **Does a page that only a few starts need belong in the batch?** The spec speaks of "the pages that most starts touch", and also of "the most frequently needed pages that fit its budget". The second decides: while there's room, one start is enough. `--min-starts` asks for more.
-- **May the process run while the opening batch is on its way?** The spec doesn't say. It doesn't: it resumes when the batch has arrived, and that time counts as waiting.
-- **Can a fault interrupt a read that has begun?** The spec only puts it ahead of *queued* reads, so it waits for the one in progress. With `--read-size 1G`, that takes the README's saving from 97.8% to 0.4%.
 
 ## What must always hold
 1. A page that arrives in the background never overwrites one that my process has changed or released.
@@ -18,11 +12,15 @@
 
 ## Other rules
 - A start needs a page if it reads or writes it before releasing it. It counts once, however often it does.
+- A trace that's named twice is two starts.
+- While the budget has room, one start is enough to put a page in the batch, unless `--min-starts` asks for more.
 - Among pages that as many starts needed, lower addresses go in the batch first.
 - The budget counts only pages, and not the header or the table. It and `--read-size` are rounded down to whole pages.
 - Sizes are powers of 1,024, so 1K and 1KB are both 1,024 bytes.
 - The process has one thread, and the storage does one read at a time. A read takes the latency, plus its size over the bandwidth.
 - The header, the table and the batch are one read. So is loading everything first, which pays for no header or table.
+- The process resumes only when the whole batch has arrived, and that time counts as waiting.
+- A fault waits for a read that has begun.
 - A fault fetches one page. A write to a missing page faults even if it covers the whole page, and a release never does.
 - Background reads go through the image in order. Each begins at a missing page, and any page in it that isn't missing when it arrives is dropped and counted as late.
 - The process answers at its trace's last event. The background reads then go on until no page is missing.

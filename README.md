@@ -58,6 +58,11 @@ An **image** has a header, the table, the batch and then the other pages. src/im
 
 On 2 GiB and eight traces of half a million lines each, `pack` took 1.5 s and 13 MiB of memory, which is as quick as copying and syncing the file. `restore` took 0.9 s, and as much memory as the snapshot.
 
+## Limits
+
+- `restore` may need as much memory as the snapshot, even without `--out`.
+- A change to a snapshot or a trace while it's being read may go unnoticed if it keeps the file's size and time, as `cp -p` or a write through `mmap` can.
+
 ## What's proved
 
 These say what's true when a command succeeds. They don't rule out a panic or an endless loop, and that good input does succeed is only tested. Those about a file suppose that it doesn't change while it's read.
@@ -87,5 +92,5 @@ These say what's true when a command succeeds. They don't rule out a panic or an
 
 ## What's checked as it runs
 
-- That the snapshot, the image or a trace didn't change while it was being read. This goes by the file's size and time, so it misses a change that keeps both, as `cp -p` or a write through `mmap` can. Tests rewrite the file before each of a command's file operations.
+- That the snapshot, the image or a trace didn't change while it was being read. This goes by the file's size and time. Tests rewrite the file before each of a command's file operations.
 - That the process never reads or writes a page that's still missing, which would be a panic.

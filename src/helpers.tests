@@ -22,3 +22,8 @@ pub fn sample_snapshot(page_count: Size) -> List<u8> {
 
   snapshot
 }
+
+// Returns a page of text for each letter, in lines of 64 bytes.
+pub fn lettered_snapshot(letters: Str) -> List<u8> {
+  letters.bytes.flat_map(letter => "{"{Char(letter)}".repeat(63)}\n".repeat(64).into_bytes())
+}

@@ -6,7 +6,7 @@ import server/scenarios {
   CommandResult, check_all_or_nothing, check_concurrent, main_host, read_file, read_file_bytes,
   run_command, wait, write_file,
 }
-import ./helpers { sample_snapshot }
+import ./helpers { lettered_snapshot, sample_snapshot }
 import ./plain { SmallRead, Step, model_pages }
 
 // Both starts need pages 2 and 5, and only one needs page 0 or page 7.
@@ -47,6 +47,23 @@ test "spare room goes to rare pages, unless --min-starts says otherwise" with sc
   with_tool(() => {
     expect run_command("pack snap a b -o image").stdout.contains("batch  4 pages")
     expect run_command("pack snap a b -o image --min-starts 2").stdout.contains("batch  2 pages")
+  })
+}
+
+test "a trace that's named twice is two starts" with scenarios {
+  with_tool(() => {
+    write_file("snap", lettered_snapshot("abcd"))
+    write_file("a", "0 read 0x3000 8\n5 write 0x1000 ff\n")
+    write_file("b", "0 read 0x0 1\n")
+    expect run_command("pack snap a a b --min-starts 2 --out again") == CommandResult {
+      stdout: """
+        snapshot       4 pages (16 KiB)
+        needed         3 pages (12 KiB), over 3 starts
+        opening batch  2 pages (8 KiB), with a table of 4 B
+        coverage       80.0% of what those starts needed
+
+        """,
+    }
   })
 }
 
