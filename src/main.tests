@@ -264,6 +264,52 @@ test "restore refuses bad input, and writes nothing" with scenarios {
   })
 }
 
+const stray_cr = "a CR has to come just before an LF, or be the trace's last byte"
+
+test "a CR doesn't hide the events after a comment" with scenarios {
+  with_tool(() => {
+    write_file("c", "# a start\r0 read 0 8\r5 read 0x1000 8\r")
+    expect run_command("pack snap c --out image") == refusal(1, "c:1: {stray_cr}")
+    pack_image()
+    write_file("c", "0 read 0 8\n5 read 0x1000 8 # two lines\r9 read 0x3000 8\n")
+    expect run_command("restore image c") == refusal(1, "c:2: {stray_cr}")
+  })
+}
+
+test "a trace with CR LF, whose last byte is a CR, is packed and replayed" with scenarios {
+  with_tool(() => {
+    write_file("snap", lettered_snapshot("abcd"))
+    write_file("a", "# a start\r\n0 read 0x3000 8\r\n5 write 0x1000 ff # the last byte is a CR\r")
+    expect run_command("pack snap a --budget 4K --out image") == CommandResult {
+      stdout: """
+        snapshot       4 pages (16 KiB)
+        needed         2 pages (8 KiB), over 1 start
+        opening batch  1 page (4 KiB), with a table of 2 B
+        coverage       50.0% of what those starts needed
+
+        """,
+    }
+
+    write_file("new", "0 read 0x1000 8\n1 release 0x2000 4096\n2 read 0x2ffc 8\n")
+    expect run_command("restore image new") == CommandResult {
+      stdout: """
+                           load first      lazy
+        wait to resume       0.131 ms  0.116 ms
+        wait on faults       0.000 ms  0.121 ms
+        total wait           0.131 ms  0.237 ms
+        first answer at      0.133 ms  0.239 ms
+        last read ends at    0.131 ms  0.239 ms
+
+        The lazy restore saved nothing, and waited 0.106 ms longer.
+        faults: 1, and the longest took 0.121 ms
+        late pages dropped: 1
+        checksum of the bytes that the process read: 0a7eff42
+
+        """,
+    }
+  })
+}
+
 fn mode_of(path: Path) -> Int? {
   main_host().run_function(() => file_details.metadata(path, follow: true)?.mode)
 }
