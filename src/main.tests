@@ -448,6 +448,53 @@ test "a command answers for one whole version of a trace, or says that it change
   })
 }
 
+table LineEnd | written: Str {
+  lf          | "\n"
+  cr_lf       | "\r\n"
+  cr          | "\r"
+  cr_cr_lf    | "\r\r\n"
+}
+
+data Line { has_event: Bool, has_comment: Bool, end: LineEnd }
+type Lines = List<Line> where it.size <= 5
+
+// Each event writes to a page of its own, so that both commands show if one is lost.
+test "whatever ends a trace's lines, every event counts or the first stray CR is named" (
+  use: TraceUse,
+  lines: Lines,
+  has_byte_order_mark: Bool,
+  lacks_last_byte: Bool,
+) with scenarios {
+  var text = "", events = ""
+  if has_byte_order_mark { text.add("\u{feff}") }
+  for page, line in lines {
+    if line.has_event {
+      text.add("0 write {page * 4096} 00")
+      events.add("0 write {page * 4096} 00\n")
+    }
+
+    if line.has_comment { text.add("# why") }
+    text.add(line.end.written)
+  }
+
+  if lacks_last_byte { _ = text.pop() }
+  stray = List.filled_by(text.size, at => at).find_where(at => {
+    text[at] == '\r' and text.get(at + 1) is some(next) and next != '\n'
+  })
+
+  with_tool(() => {
+    pack_image()
+    write_file("c", text)
+    got = (run_command(use.arguments), read_file_bytes("out"))
+    if stray is some(at) {
+      expect got == (refusal(1, "c:{1 + text[..at].count("\n")}: {stray_cr}"), none)
+    } else {
+      write_file("c", events)
+      expect got.0.exit_code == 0 and got == (run_command(use.arguments), read_file_bytes("out"))
+    }
+  })
+}
+
 table Concurrent | arguments: Str {
   pack_first     | "pack snap a -o image"
   pack_second    | "pack snap b -o image"

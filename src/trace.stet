@@ -70,6 +70,11 @@ pub fn Parser.parse(edit self, line: [u8]) -> Event? fails Problem {
 
   claim if succeeds and result is some(event) { event.fits(@page_count) }
 
+  // A line that's accepted never hides another, which a CR would begin.
+  claim if succeeds {
+    every at in 0..line.size - 1 { line[at] != '\r' }
+  }
+
   var words = line[..line.find_or_end('#')].words()
   time = try words.next()
   (some(verb), some(place), some(operand), none) =
