@@ -32,3 +32,4 @@
 - The report is printed after `--out` is saved, so the new file stays if only the printing fails.
 - A command that's killed can leave a hidden, partial file beside `--out`. The next save to that name removes it.
 - A trace's lines end in LF or CR LF, and the last needs neither. So a trace that was cut short is accepted if its last line still makes sense.
+- A CR makes its line a bad one, even in a comment, unless it comes just before an LF or is the trace's last byte. Lines are counted by LFs.

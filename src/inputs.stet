@@ -1,6 +1,28 @@
-// Notices an input that another program changes while it's being read.
+// Reads an input's lines, and notices an input that another program changes while it's being read.
 
 import io
+
+const byte_order_mark = "\u{feff}"
+
+// Passes on each line without its LF, but with every CR. `io.Reader.each_line` drops the CR of a
+// CR LF, and then a line that ended in CR CR LF looks like one whose CR was the file's last byte.
+pub fn each_line<E>(file: io.File, handle: fn([u8]) fails E) {
+  var reader = file.reader()
+  _ = reader.fill(byte_order_mark.size)
+  if reader.buffered().starts_with(byte_order_mark) { reader.skip(byte_order_mark.size) }
+
+  var length = 0  // This much of the buffer has no LF.
+  while reader.fill(length + 1) > length {
+    length += reader.buffered()[length..].find_or_end('\n')
+    if length < reader.buffered().size {
+      handle(reader.buffered()[..length])
+      reader.skip(length + 1)
+      length = 0
+    }
+  }
+
+  if length > 0 { handle(reader.buffered()) }
+}
 
 // This goes by the file's size and time. A pipe passes, since what it has given can't change.
 pub fn check_unchanged(file: io.File, opened_as: io.Stat) {

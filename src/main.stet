@@ -6,7 +6,7 @@ import system
 import ./batch { MinStarts, Tally }
 import ./byte_size { ByteSize }
 import ./image
-import ./inputs { check_unchanged }
+import ./inputs { check_unchanged, each_line }
 import ./memory { Memory }
 import ./pages { PageCount, page_size }
 import ./report
@@ -159,7 +159,7 @@ fn each_event<E>(file: cli.File, page_count: PageCount, handle: fn(Event) fails 
   input = io.open(file.path())
   opened_as = input.stat()
   var parser = trace.Parser(page_count), line_number = 0
-  input.reader().each_line(line => {
+  each_line(input, line => {
     line_number += 1
     event = parser.parse(line) catch problem {
       fail BadInput { place: "{file}:{line_number}", message: problem.message }

@@ -6,6 +6,8 @@
 //   TIME release ADDRESS SIZE
 //
 // TIME is how many microseconds the process has run for, leaving out any wait for memory.
+//
+// Lines end in LF or CR LF. The last one may lack its LF.
 
 must not panic
 
@@ -17,6 +19,7 @@ pub type Action = read(Size) | write(List<u8>) | release(Size)
 pub data Event { micros: Int, address: Size, action: Action }
 
 pub table Problem | message: Str {
+  stray_cr        | "a CR has to come just before an LF, or be the trace's last byte"
   wrong_words     | "expected TIME read|write|release ADDRESS SIZE-OR-BYTES"
   bad_number      | "expected a number below 2^63, in decimal or as 0x and hex digits"
   bad_bytes       | "expected the bytes to write as pairs of hex digits"
@@ -62,7 +65,7 @@ pub type Parser { pub readonly page_count: PageCount, latest_micros: Int = 0 }
 
 pub fn Parser.new(page_count: PageCount) -> Parser { Parser { page_count } }
 
-// Returns none for a line that's blank or only a comment.
+// Takes a line without its LF, but with any CR. Returns none if it's blank or only a comment.
 pub fn Parser.parse(edit self, line: [u8]) -> Event? fails Problem {
   claim if succeeds and result is some(event) {
     event.first_page() < event.end_page() <= @page_count and event.micros >= old @latest_micros
@@ -75,7 +78,9 @@ pub fn Parser.parse(edit self, line: [u8]) -> Event? fails Problem {
     every at in 0..line.size - 1 { line[at] != '\r' }
   }
 
-  var words = line[..line.find_or_end('#')].words()
+  text = line.strip_suffix("\r") else line
+  if text.has('\r') { fail :stray_cr }
+  var words = text[..text.find_or_end('#')].words()
   time = try words.next()
   (some(verb), some(place), some(operand), none) =
     (words.next(), words.next(), words.next(), words.next()) else fail :wrong_words
