@@ -2,6 +2,7 @@
 import crc
 import file_details
 import sim
+import system
 import server/scenarios {
   CommandResult, check_all_or_nothing, check_concurrent, main_host, read_file, read_file_bytes,
   run_command, wait, write_file,
@@ -340,10 +341,21 @@ test "whatever fails, the image is the old one or the new one" with scenarios {
 
 const most_file_operations = 40
 
+fn backdate(name: Str) {
+  long_ago = system.FileTime.from_seconds(1)
+  main_host().run_function(() => file_details.set_times("./{name}", long_ago, long_ago))
+}
+
 // Runs a command, and rewrites a file in place just before one of the command's file operations.
 // The test runs once for each of those.
-fn run_while_rewriting(command: Str, path: Str, contents: [u8]) -> CommandResult {
+fn run_while_rewriting(
+  command: Str,
+  path: Str,
+  contents: [u8],
+  keeps_time: Bool = false,
+) -> CommandResult {
   nth = each(1..=most_file_operations)
+  if keeps_time { backdate(path) }
   (ended, rewritten) = sim.pause_at_file_operation(
     nth,
     1m,
@@ -351,6 +363,7 @@ fn run_while_rewriting(command: Str, path: Str, contents: [u8]) -> CommandResult
     _ => {
       wait(1s)  // A change that keeps the size only shows in the file's time.
       write_file(path, contents)
+      if keeps_time { backdate(path) }
     },
   )
 
@@ -391,6 +404,61 @@ test "an image that changes during a restore never gives a mixed memory" with sc
         and (bytes == sample_snapshot(8) or bytes == other[..next.size - 4096])
     } else {
       expect ended == refusal(2, "image: it has changed since it was read")
+      expect read_file_bytes("memory") is none
+    }
+  })
+}
+
+fn packed_image() -> List<u8> {
+  pack_image()
+  read_file_bytes("image") else panic("it was just packed")
+}
+
+fn bad_page(page: Int) -> CommandResult {
+  refusal(1, "image: the page at 0x{(page * 4096).hex(1)} is damaged")
+}
+
+const bad_table = "image: the image's header or table is damaged"
+
+test "a flipped bit in the first stored page is refused" with scenarios {
+  with_tool(() => {
+    var bytes = packed_image()
+    bytes[4096] ^= 1
+    write_file("image", bytes)
+    write_file("memory", "as it was")
+    expect run_command("restore image a -o memory")
+      == refusal(1, "image: the page at 0x2000 is damaged")
+    expect read_file("memory") == "as it was"
+  })
+}
+
+test "a half-finished copy of an image is refused" with scenarios {
+  with_tool(() => {
+    var bytes = packed_image()
+    half = bytes.size / 2
+    bytes[half..].fill(0)
+    write_file("image", bytes)
+    expect run_command("restore image a -o memory") == refusal(1, bad_table)
+    expect read_file_bytes("memory") is none
+  })
+}
+
+// The two snapshots differ in every page, and have the same batch.
+test "an image that's replaced as by cp -p never gives a mixed memory" with scenarios {
+  with_tool(() => {
+    pack_image()
+    write_file("empty", "")
+    other = sample_snapshot(8).reversed()
+    write_file("other", other)
+    expect run_command("pack other a b -o next --budget 8K").exit_code == 0
+    next = read_file_bytes("next") else panic("it was just packed")
+    command = "restore image empty -o memory {slow_storage}"
+    ended = run_while_rewriting(command, "image", next, keeps_time: true)
+    if ended.exit_code == 0 {
+      expect read_file_bytes("memory") is some(bytes)
+        and (bytes == sample_snapshot(8) or bytes == other)
+    } else {
+      expect [2, 0, 3, 6].any(first_of_read => ended == bad_page(first_of_read))
       expect read_file_bytes("memory") is none
     }
   })
