@@ -283,6 +283,21 @@ pub fn Image.read_slots(self, first: PageCount, edit into: [u8]) {
     }
   }
 
+  // Whichever one byte of the file is changed, no wrong page gets through.
+  claim every contents: List<u8> {
+    every snapshot: List<u8> {
+      every at in 0..contents.size {
+        every byte: u8 {
+          if succeeds
+              and io.holds(@file.name, contents.with_item_at(at, byte))
+              and @stores(contents, snapshot) {
+            @layout.has_pages_of(snapshot, first, into)
+          }
+        }
+      }
+    }
+  }
+
   read_fully(@file, @head_size + first * page_size, edit into)
 }
 

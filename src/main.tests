@@ -464,6 +464,87 @@ test "an image that's replaced as by cp -p never gives a mixed memory" with scen
   })
 }
 
+// Packs a snapshot of the model's size into a file called image, with the given batch.
+fn pack_model(snapshot: [u8], in_batch: [Bool]) -> List<u8> {
+  write_file("snap", snapshot)
+  needed = List.filled_by(model_pages, page => page).filter(page => in_batch[page])
+  write_file("earlier", needed.map(page => "0 read {page * 4096} 1\n").join(""))
+  expect run_command("pack snap earlier -o image").exit_code == 0
+  read_file_bytes("image") else panic("it was just packed")
+}
+
+// Replays a start against these bytes on the model's storage, and returns what's in --out too.
+fn restore_model(image: [u8], steps: [Step], read_pages: Int) -> (CommandResult, List<u8>?) {
+  write_file("image", image)
+  write_file("new", plain.trace_of(steps))
+  write_file("memory", "as it was")
+  storage = "--latency 10us --bandwidth 4096000000 --read-size {read_pages * 4096}"
+  (run_command("restore image new -o memory {storage}"), read_file_bytes("memory"))
+}
+
+type Slot = plain.ModelPage
+type Flip = u8 where it != 0
+type Harm = flip(Slot, plain.Offset, Flip) | zero(Slot) | copy_over(Slot, Slot) | foreign(Slot)
+type Harms = List<Harm> where 1 <= it.size <= 3
+
+fn stored_page(image: [u8], slot: Size) -> [u8] { image[(1 + slot) * 4096..][..4096] }
+
+test "the first bad page that's read is named, and one that's never read does no harm" (
+  in_batch: [Bool; model_pages],
+  steps: Start,
+  read_pages: SmallRead,
+  harms: Harms,
+) with scenarios {
+  pages = List.filled_by(model_pages, page => page)
+  page_in = pages.filter(page => in_batch[page]) + pages.filter(page => not in_batch[page])
+  slots_read = plain.run_timed(in_batch, read_pages, steps).reads
+    .flat_map(((first, count)) => List.filled_by(count, i => first + i))
+
+  scenarios.run(main, autostart: false, () => {
+    other = pack_model(sample_snapshot(model_pages).reversed(), in_batch)
+    good = pack_model(sample_snapshot(model_pages), in_batch)
+    var bad = copy good
+    for harm in harms {
+      edit stored = bad[4096..]
+      match harm {
+        :flip(slot, offset, bits) => stored[slot * 4096 + offset] ^= bits
+        :zero(slot) => stored[slot * 4096..][..4096].fill(0)
+        :copy_over(slot, from) => stored[slot * 4096..][..4096].copy_from(stored_page(good, from))
+        :foreign(slot) => stored[slot * 4096..][..4096].copy_from(stored_page(other, slot))
+      }
+    }
+
+    got = restore_model(bad, steps, read_pages)
+    match slots_read.first_where(slot => stored_page(bad, slot) != stored_page(good, slot)) {
+      some(slot) => expect got == (bad_page(page_in[slot]), copy "as it was".bytes)
+      none => expect got.0.exit_code == 0 and got == restore_model(good, steps, read_pages)
+    }
+  })
+}
+
+// This counts pages back from the end, so it reaches all of the file whatever follows the pages.
+type PagesFromEnd = Int where 1 <= it <= model_pages + 2
+
+test "whichever byte is changed, the image is refused or the restore is right" (
+  in_batch: [Bool; model_pages],
+  steps: Start,
+  back: PagesFromEnd,
+  offset: plain.Offset,
+  bits: Flip,
+) with scenarios {
+  scenarios.run(main, autostart: false, () => {
+    good = pack_model(sample_snapshot(model_pages), in_batch)
+    var bad = copy good
+    bad[max(good.size - back * 4096, 0) + offset] ^= bits
+    (ended, memory) = restore_model(bad, steps, 2)
+    if ended.exit_code == 0 {
+      expect (ended, memory) == restore_model(good, steps, 2)
+    } else {
+      expect ended.exit_code == 1 and ended.stdout == "" and memory == copy "as it was".bytes
+    }
+  })
+}
+
 // The comment keeps the two writes from being read at once.
 fn long_trace(byte: Str) -> Text {
   "0 write 0 {byte}\n#{" ".repeat(20_000)}\n0 write 1 {byte}\n"
