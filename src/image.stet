@@ -1,20 +1,28 @@
 // An image is a snapshot that has been repacked. Its numbers are little-endian:
 //
-//   8 bytes  "LAZYIMG1"
+//   8 bytes  "LAZYIMG2"
 //   4 bytes  the CRC-32C of everything from here to the first page
 //   4 bytes  how many pages there are
 //   8 bytes  the size of the address table
 //            the address table, and zeros up to a multiple of the page size
 //            the pages of the opening batch, and then all the others (see layout.stet)
+//            the pages' checksums (see checksums.stet)
+//
+// An image that begins with "LAZYIMG1" is the same, but has no checksums at its end.
 
 import crc
 import io
 import ./address_table { table_of }
+import ./checksums
 import ./inputs { check_unchanged }
 import ./layout { Layout, slot_for }
 import ./pages { PageCount, is_same_page, page_size }
 
-const magic = "LAZYIMG1"
+pub table Format | magic: Str {
+  unchecked      | "LAZYIMG1"
+  checked        | "LAZYIMG2"
+}
+
 const checksum_at = 8
 const page_count_at = 12
 const table_size_at = 16
@@ -32,6 +40,14 @@ pub table Problem | message: Str {
   damaged_table   | "the image's header or table is damaged"
 }
 
+// The address is the page's in memory.
+pub data DamagedPage { address: Int }
+
+// Returns the size of all that comes after the last page.
+fn Format.tail_size(self, page_count: PageCount) -> Size {
+  if self is :checked { checksums.encoded_size(page_count) } else { 0 }
+}
+
 spec fn head_size_for(table_size: Int) -> Int {
   (table_at + table_size + page_size - 1) / page_size * page_size
 }
@@ -46,7 +62,7 @@ spec fn has_checksum(bytes: [u8], head_size: Int) -> Bool {
 pub spec fn has_head(bytes: [u8], in_batch: [Bool]) -> Bool {
   runs = table_of(in_batch)
   has_checksum(bytes, head_size_for(runs.size))
-    and bytes[..checksum_at] == magic
+    and bytes[..checksum_at] == Format.checked.magic
     and bytes.load_le32(page_count_at) == in_batch.size
     and bytes.load_le64(table_size_at) == runs.size
     and bytes[table_at..table_at + runs.size] == runs
@@ -72,7 +88,7 @@ pub spec fn is_image_of(bytes: [u8], snapshot: [u8], in_batch: [Bool]) -> Bool {
 spec fn is_intact(bytes: [u8]) -> Bool {
   if bytes.size < table_at { return false }
   head_size = head_size_for(bytes.load_le64(table_size_at))
-  bytes[..checksum_at] == magic
+  bytes[..checksum_at] == Format.checked.magic
     and bytes.size == head_size + bytes.load_le32(page_count_at) * page_size
     and has_checksum(bytes, head_size)
 }
@@ -131,6 +147,7 @@ pub fn write(
   spec head = written
   layout = Layout(in_batch)
   var buffer = List.filled(copy_buffer_pages * page_size, u8(0))
+  var by_page = List.filled(in_batch.size, u64(0))
   var first = 0
   while first < layout.page_count() {
     invariant 0 <= first <= in_batch.size and buffer.size == copy_buffer_pages * page_size
@@ -145,10 +162,16 @@ pub fn write(
 
     count = min(copy_buffer_pages, layout.page_count() - first)
     gather(snapshot, layout, first, edit buffer[..count * page_size])
+    for i in 0..count {
+      by_page[layout.page_in[first + i]] =
+        checksums.of_page(buffer[i * page_size..(i + 1) * page_size])
+    }
+
     put(buffer[..count * page_size], edit written, add)
     first += count
   }
 
+  put(checksums.encode(by_page), edit written, add)
   written
 }
 
@@ -192,7 +215,7 @@ fn encode_head(in_batch: [Bool]) -> List<u8> {
 
   runs = address_table.encode(in_batch)
   var head = List.filled((table_at + runs.size).round_up(page_size), u8(0))
-  head[..checksum_at].copy_from(magic)
+  head[..checksum_at].copy_from(Format.checked.magic)
   head.store_le32(page_count_at, u32(in_batch.size))
   head.store_le64(table_size_at, u64(runs.size))
   head[table_at..table_at + runs.size].copy_from(runs)
@@ -205,9 +228,11 @@ pub type Image {
   opened_as: io.Stat,
   pub readonly head_size: Size,
   pub readonly layout: Layout,
+  pub readonly checksums: List<u64>?,  // By page. They're none if the format has none.
 }
 
-// Reads and checks the header and the table, but none of the pages.
+// Reads and checks the header, the table and the checksums, but none of the pages. The checksums
+// are kept, so a file that's rewritten later can't vouch for its own pages.
 pub fn open(take file: io.File) -> Image {
   claim never uses files except [files.read]
 
@@ -228,24 +253,32 @@ pub fn open(take file: io.File) -> Image {
   }
 
   opened_as = file.stat()
-  (head_size, in_batch) = read_head(file) catch Problem(problem) {
+  (head, by_page) = {
+    found = read_head(file)
+    (found, read_checksums(file, found))
+  } catch Problem(problem) {
     check_unchanged(file, opened_as)  // Parts of two good images would look like a damaged one.
     fail problem
   }
 
-  Image { file, opened_as, head_size, layout: Layout(in_batch) }
+  Image { file, opened_as, head_size: head.size, layout: Layout(head.in_batch), checksums: by_page }
 }
 
-// Returns the size of all that comes before the first page, and which pages are in the batch.
-fn read_head(file: io.File) -> (Size, List<Bool>) {
+// `size` is that of all that comes before the first page.
+data Head { format: Format, size: Size, in_batch: List<Bool> }
+
+fn read_head(file: io.File) -> Head {
   header = file.read_exact(0, table_at) else fail Problem.not_an_image
-  if not header.starts_with(magic) { fail Problem.not_an_image }
+  format =
+    Format.all.first_where(known => header.starts_with(known.magic)) else fail Problem.not_an_image
 
   // The sizes are checked against the file's before any memory is allocated for them.
   page_count = Int(header.load_le32(page_count_at))
   table_size = Size.of(header.load_le64(table_size_at)) else fail Problem.wrong_size
   head_size = (table_at + table_size).round_up(page_size)
-  if head_size + page_count * page_size != file.size() { fail Problem.wrong_size }
+  if head_size + page_count * page_size + format.tail_size(page_count) != file.size() {
+    fail Problem.wrong_size
+  }
 
   head = file.read_exact(0, head_size) else fail file.error(:changed)
   if crc.crc32c(0, head[page_count_at..]) != header.load_le32(checksum_at) {
@@ -253,7 +286,16 @@ fn read_head(file: io.File) -> (Size, List<Bool>) {
   }
 
   runs = head[table_at..table_at + table_size]
-  (head_size, address_table.decode(runs, page_count) else fail Problem.damaged_table)
+  in_batch = address_table.decode(runs, page_count) else fail Problem.damaged_table
+  Head { format, size: head_size, in_batch }
+}
+
+fn read_checksums(file: io.File, head: Head) -> List<u64>? {
+  if head.format is :unchecked { return none }
+  page_count = head.in_batch.size
+  at = head.size + page_count * page_size
+  encoded = file.read_exact(at, checksums.encoded_size(page_count)) else fail file.error(:changed)
+  some(checksums.decode(encoded, page_count) else fail Problem.damaged_table)
 }
 
 // Whether a file with these contents has each page of a snapshot where this image looks for it.
@@ -272,7 +314,7 @@ pub proof fn reads_back(image: Image, contents: [u8], snapshot: [u8], in_batch: 
   claim image.stores(contents, snapshot)
 }
 
-// Fills `into` with the pages in the slots from `first` on.
+// Fills `into` with the pages in the slots from `first` on, or fails at the first that's damaged.
 pub fn Image.read_slots(self, first: PageCount, edit into: [u8]) {
   claim never uses files except [files.read]
   claim every contents: List<u8> {
@@ -299,6 +341,14 @@ pub fn Image.read_slots(self, first: PageCount, edit into: [u8]) {
   }
 
   read_fully(@file, @head_size + first * page_size, edit into)
+  expected = @checksums else return
+  for i in 0..into.size / page_size {
+    page = Int(@layout.page_in[first + i])
+    if checksums.of_page(into[i * page_size..(i + 1) * page_size]) != expected[page] {
+      @fail_if_changed()  // A good page of another image would look like a damaged one.
+      fail DamagedPage { address: page * page_size }
+    }
+  }
 }
 
 // Call this after the last read. If the file has been rewritten since it was opened, the pages may

@@ -28,9 +28,10 @@ fn expect_round_trip(in_batch: [Bool]) {
 test "the format, worked by hand" {
   snapshot = sample_snapshot(3)
   bytes = packed([false, true, false])
-  expect bytes[..8] == "LAZYIMG1"
+  expect bytes[..8] == "LAZYIMG2"
   expect bytes[12..27] == [3, 0, 0, 0, 2, 0, 0, 0, 0, 0, 0, 0, 1, 1, 0]
-  expect bytes[4096..] == concat([snapshot[4096..8192], snapshot[..4096], snapshot[8192..]])
+  expect bytes[4096..16384] == concat([snapshot[4096..8192], snapshot[..4096], snapshot[8192..]])
+  expect bytes[16384..] == checksums.encode(snapshot.chunks(4096).map(page => crc.crc64(0, page)))
 }
 
 test "every page is found again" (in_batch: List<Bool>) { expect_round_trip(in_batch) }
@@ -52,6 +53,7 @@ test "a flipped bit in the header, the table or the padding is noticed" {
 test "damage is noticed all through a table that's longer than a page" {
   var bytes = encode_head(List.filled_by(4100, page => page % 2 == 0))
   bytes.grow_by(4100 * page_size, 0)
+  bytes.extend(checksums.encode(List.filled(4100, u64(0))))
   expect open(file_of(bytes)).head_size == 2 * page_size
 
   // The first three move the later runs down a page, which leaves a table that decodes.
@@ -59,10 +61,28 @@ test "damage is noticed all through a table that's longer than a page" {
   expect open(file_of(bytes)) fails Problem.damaged_table
 }
 
+test "neither format is taken for the other" {
+  var bytes = packed(List.filled(each(0, 3), true))
+  bytes[7] = '1'
+  expect open(file_of(bytes)) fails Problem.wrong_size
+  bytes.truncate(bytes.size - page_size)
+  expect open(file_of(bytes)).checksums is none
+  bytes[7] = '2'
+  expect open(file_of(bytes)) fails Problem.wrong_size
+}
+
+test "another image's page is refused even if its checksum comes with it" {
+  var bytes = packed([false, false])
+  foreign = sample_snapshot(3)[2 * page_size..]
+  bytes[page_size..2 * page_size].copy_from(foreign)
+  bytes.store_le64(3 * page_size + 8, checksums.of_page(foreign))
+  expect open(file_of(bytes)) fails Problem.damaged_table
+}
+
 test "an image of the wrong size is refused" {
   bytes = packed([true, false])
   expect open(file_of(bytes[..each(0, 23)])) fails Problem.not_an_image
-  expect open(file_of(bytes[..each(24, 8192, 12287)])) fails Problem.wrong_size
+  expect open(file_of(bytes[..each(24, 8192, 12287, 12288, 16383)])) fails Problem.wrong_size
   expect open(file_of(bytes + [0])) fails Problem.wrong_size
 }
 
@@ -83,5 +103,6 @@ test "memory that only resembles an image is still a snapshot" (in_batch: List<B
   pages = image.size / page_size
   expect count_pages(file_of(image + sample_snapshot(1))) == pages + 1
   expect count_pages(file_of(sample_snapshot(1) + image)) == pages + 1
+  magic = each(Format.all).magic
   expect count_pages(file_of(concat([magic, sample_snapshot(pages)[magic.size..]]))) == pages
 }

@@ -121,6 +121,10 @@ fn replay(image_file: cli.File, trace_file: cli.File, options: RestoreOptions) -
     fail BadInput { place: "{image_file}", message: problem.message }
   }
 
+  if source.checksums is none {
+    warn("{image_file}: this image has no checksums, so its pages are unchecked")
+  }
+
   speed = Speed { latency: options.latency, bytes_per_second: options.bandwidth.bytes }
   background_pages = options.read_size.bytes / page_size
   var restore = Restore(
@@ -177,12 +181,20 @@ fn each_event<E>(file: cli.File, page_count: PageCount, handle: fn(Event) fails 
 fn run(command: Command) -> Text {
   match command {
     :pack(snapshot, traces, options) => pack(snapshot, traces, options)
-    :restore(image_file, trace_file, options) => replay(image_file, trace_file, options)
+    :restore(image_file, trace_file, options) => {
+      replay(image_file, trace_file, options) catch image.DamagedPage(page) {
+        message = "the page at 0x{page.address.hex(1)} is damaged"
+        fail BadInput { place: "{image_file}", message }
+      }
+    }
   }
 }
 
+fn warn(message: Str) { Log.line("lazy-restore: {system.unquoted_line(message)}") }
+
 fn report_error(exit_code: u8, message: Str) -> u8 {
-  io.report(exit_code, "lazy-restore: {system.unquoted_line(message)}")
+  warn(message)
+  exit_code
 }
 
 fn main() -> u8 {

@@ -40,7 +40,9 @@ test "pack puts the most needed pages first" with scenarios {
 
     snapshot = sample_snapshot(8)
     in_order = [2, 5, 0, 1, 3, 4, 6, 7].flat_map(page => copy snapshot[page * 4096..][..4096])
-    expect read_file_bytes("image") is some(bytes) and bytes[4096..] == in_order
+    expect read_file_bytes("image") is some(bytes)
+      and bytes.size == 10 * 4096
+      and bytes[4096..9 * 4096] == in_order
   })
 }
 
@@ -99,6 +101,44 @@ test "an image isn't packed again as if it were a snapshot" with scenarios {
     expect run_command("pack image a -o again")
       == refusal(1, "image: this is an image made by `pack`, and not a snapshot")
     expect read_file_bytes("again") is none
+  })
+}
+
+// An image from before there were checksums, whose batch is pages 0 and 5.
+fn old_image() -> List<u8> {
+  var bytes = concat(["LAZYIMG1", [0x35, 0x7c, 0x75, 0x18], [6, 0, 0, 0], [4, 0, 0, 0, 0, 0, 0, 0]])
+  bytes.extend([0, 1, 4, 1])
+  bytes.grow_to(4096, 0)
+  bytes + lettered_snapshot("afbcde")
+}
+
+test "an image without checksums restores with a warning, and isn't a snapshot" with scenarios {
+  with_tool(() => {
+    write_file("old", old_image())
+    write_file("c", "0 read 0xffc 8\n3 write 0x1000 0102\n200 read 0x0 24576\n")
+    expect run_command("restore old c -o memory") == CommandResult {
+      stdout: """
+                           load first      lazy
+        wait to resume       0.147 ms  0.123 ms
+        wait on faults       0.000 ms  0.108 ms
+        total wait           0.147 ms  0.231 ms
+        first answer at      0.347 ms  0.431 ms
+        last read ends at    0.147 ms  0.355 ms
+
+        The lazy restore saved nothing, and waited 0.084 ms longer.
+        faults: 1, and the longest took 0.108 ms
+        late pages dropped: 0
+        checksum of the bytes that the process read: 5e9cd985
+
+        """,
+      stderr: "lazy-restore: old: this image has no checksums, so its pages are unchecked\n",
+    }
+
+    var expected = lettered_snapshot("abcdef")
+    expected[0x1000..0x1002].copy_from([1, 2])
+    expect read_file_bytes("memory") == expected
+    expect run_command("pack old c --out image")
+      == refusal(1, "old: this is an image made by `pack`, and not a snapshot")
   })
 }
 
@@ -172,7 +212,9 @@ test "both commands match plain versions, from the traces to the report" (
     expect packed.contains("needed         {needed_by.count(starts => starts > 0)} page")
     expect packed.contains("opening batch  {chosen.size} page")
     expect read_file_bytes("image") is some(bytes)
-      and bytes[4096..] == order.flat_map(page => copy snapshot[page * 4096..][..4096])
+      and bytes.size == (model_pages + 2) * 4096
+      and bytes[4096..(model_pages + 1) * 4096]
+        == order.flat_map(page => copy snapshot[page * 4096..][..4096])
 
     write_file("new", plain.trace_of(steps))
     storage = "--latency 10us --bandwidth 4096000000 --read-size {background_pages * 4096 + spare}"
@@ -401,7 +443,7 @@ test "an image that changes during a restore never gives a mixed memory" with sc
     ended = run_while_rewriting("restore image empty -o memory {slow_storage}", "image", next)
     if ended.exit_code == 0 {
       expect read_file_bytes("memory") is some(bytes)
-        and (bytes == sample_snapshot(8) or bytes == other[..next.size - 4096])
+        and (bytes == sample_snapshot(8) or bytes == other[..next.size - 2 * 4096])
     } else {
       expect ended == refusal(2, "image: it has changed since it was read")
       expect read_file_bytes("memory") is none

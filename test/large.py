@@ -59,7 +59,8 @@ os.remove("snapshot")
 
 batch = sorted(sorted(needed_by, key=lambda page: (-needed_by[page], page))[:room])
 with open("image", "rb") as image:
-    image.seek(-PAGES * PAGE, os.SEEK_END)
+    checksums_size = -(-8 * (1 + PAGES) // PAGE) * PAGE
+    image.seek(-PAGES * PAGE - checksums_size, os.SEEK_END)
     for page in batch:
         assert image.read(PAGE) == memory[page * PAGE : (page + 1) * PAGE], f"page {page}"
 
