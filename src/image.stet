@@ -59,10 +59,10 @@ spec fn has_checksum(bytes: [u8], head_size: Int) -> Bool {
 }
 
 // Whether these bytes begin with the header and the table for that batch.
-pub spec fn has_head(bytes: [u8], in_batch: [Bool]) -> Bool {
+pub spec fn has_head(bytes: [u8], format: Format, in_batch: [Bool]) -> Bool {
   runs = table_of(in_batch)
   has_checksum(bytes, head_size_for(runs.size))
-    and bytes[..checksum_at] == Format.checked.magic
+    and bytes[..checksum_at] == format.magic
     and bytes.load_le32(page_count_at) == in_batch.size
     and bytes.load_le64(table_size_at) == runs.size
     and bytes[table_at..table_at + runs.size] == runs
@@ -70,38 +70,93 @@ pub spec fn has_head(bytes: [u8], in_batch: [Bool]) -> Bool {
 
 pub spec fn head_size_of(in_batch: [Bool]) -> Int { head_size_for(table_of(in_batch).size) }
 
-// Whether these bytes have the head and the size of an image with that batch.
-spec fn is_whole_image(bytes: [u8], in_batch: [Bool]) -> Bool {
-  has_head(bytes, in_batch) and bytes.size == head_size_of(in_batch) + in_batch.size * page_size
+// Whether the bytes after the last page, which ends at `end`, are what the format calls for.
+spec fn has_tail(bytes: [u8], format: Format, end: Int, page_count: Int) -> Bool {
+  0 <= end <= bytes.size and match format {
+    :unchecked => bytes.size == end
+    :checked =>
+      bytes.size == end + checksums.size_for(page_count) and checksums.is_sealed(bytes[end..])
+  }
+}
+
+spec fn pages_end_of(in_batch: [Bool]) -> Int { head_size_of(in_batch) + in_batch.size * page_size }
+
+// Whether these bytes have the head, the size and the tail of an image with that batch.
+spec fn is_whole_image(bytes: [u8], format: Format, in_batch: [Bool]) -> Bool {
+  has_head(bytes, format, in_batch)
+    and has_tail(bytes, format, pages_end_of(in_batch), in_batch.size)
+}
+
+// The pages' checksums, as an image with that batch gives them.
+spec fn checksums_in(bytes: [u8], in_batch: [Bool]) -> [u64] {
+  checksums.listed_in(bytes[min(pages_end_of(in_batch), bytes.size)..], in_batch.size)
 }
 
 // Whether these bytes are the image of a snapshot, with that batch.
-pub spec fn is_image_of(bytes: [u8], snapshot: [u8], in_batch: [Bool]) -> Bool {
-  is_whole_image(bytes, in_batch)
+pub spec fn is_image_of(bytes: [u8], format: Format, snapshot: [u8], in_batch: [Bool]) -> Bool {
+  is_whole_image(bytes, format, in_batch)
     and snapshot.size == in_batch.size * page_size
+    and (format is :unchecked or checksums.are_for(checksums_in(bytes, in_batch), snapshot))
     and every page in 0..in_batch.size {
       is_same_page(bytes[head_size_of(in_batch)..], slot_for(in_batch, page), snapshot, page)
     }
 }
 
-// Whether a file's size and checksum are the ones that its header gives.
+// Whether a file's size and checksums are the ones that its header gives, leaving aside its pages.
 spec fn is_intact(bytes: [u8]) -> Bool {
   if bytes.size < table_at { return false }
   head_size = head_size_for(bytes.load_le64(table_size_at))
-  bytes[..checksum_at] == Format.checked.magic
-    and bytes.size == head_size + bytes.load_le32(page_count_at) * page_size
+  page_count = bytes.load_le32(page_count_at)
+  format = if bytes[..checksum_at] == Format.checked.magic {
+    Format.checked
+  } else {
+    Format.unchecked
+  }
+
+  bytes[..checksum_at] == format.magic
     and has_checksum(bytes, head_size)
+    and has_tail(bytes, format, head_size + page_count * page_size, page_count)
 }
 
-// Changing any one byte before the first page leaves a file that `open` refuses.
-pub proof fn damage_shows(bytes: [u8], at: Size, byte: u8) {
-  require is_intact(bytes), at < head_size_for(bytes.load_le64(table_size_at)), byte != bytes[at]
+// Changing any one byte that isn't in a page leaves a file that `open` refuses.
+pub proof fn damage_shows(bytes: [u8], at: Int, byte: u8) {
+  require is_intact(bytes), 0 <= at < bytes.size, byte != bytes[at]
+
+  spec head_size = head_size_for(bytes.load_le64(table_size_at))
+  spec pages_end = head_size + bytes.load_le32(page_count_at) * page_size
+
+  require at < head_size or at >= pages_end
+
   claim not is_intact(bytes.with_item_at(at, byte))
 
-  head_size = head_size_for(bytes.load_le64(table_size_at))
-  if at >= page_count_at {
-    checked = bytes[page_count_at..head_size]
-    crc.crc32c_shows_change(0, checked, at - page_count_at, byte)
+  if at >= pages_end {
+    checksums.damage_shows(bytes[pages_end..], at - pages_end, byte)
+  } else if at >= page_count_at {
+    crc.crc32c_shows_change(0, bytes[page_count_at..head_size], at - page_count_at, byte)
+  }
+}
+
+// So if `open` accepts a whole image with one byte changed, that leaves its batch and its checksums
+// as they were. Any damage is in a page, where `read_slots` finds it.
+pub proof fn opens_as_before(bytes: [u8], in_batch: [Bool], at: Int, byte: u8) {
+  require is_whole_image(bytes, :checked, in_batch), 0 <= at < bytes.size
+
+  spec changed = bytes.with_item_at(at, byte)
+
+  require is_intact(changed)
+
+  claim is_whole_image(changed, :checked, in_batch)
+  claim checksums_in(changed, in_batch) == checksums_in(bytes, in_batch)
+
+  head_size = head_size_of(in_batch)
+  pages_end = pages_end_of(in_batch)
+  if byte == bytes[at] {
+    prove changed == bytes
+  } else if at < head_size or at >= pages_end {
+    damage_shows(bytes, at, byte)
+  } else {
+    prove changed[..head_size] == bytes[..head_size] and changed[pages_end..] == bytes[pages_end..]
+    prove changed[page_count_at..head_size] == bytes[page_count_at..head_size]
   }
 }
 
@@ -109,10 +164,14 @@ pub proof fn damage_shows(bytes: [u8], at: Size, byte: u8) {
 pub fn count_pages(snapshot: io.File) -> PageCount {
   claim never uses files except [files.read]
 
-  // Nothing that `write` makes is taken for a snapshot.
+  // No image, of either format, is taken for a snapshot.
   claim every contents: List<u8> {
     every in_batch: List<Bool> {
-      if succeeds and io.holds(snapshot.name, contents) { not is_whole_image(contents, in_batch) }
+      every format: Format {
+        if succeeds and io.holds(snapshot.name, contents) {
+          not is_whole_image(contents, format, in_batch)
+        }
+      }
     }
   }
 
@@ -137,7 +196,9 @@ pub fn write(
 ) -> ProofOnly<List<u8>> {
   claim never uses files except [files.read, add]
   claim every contents: List<u8> {
-    if succeeds and io.holds(snapshot.name, contents) { is_image_of(result, contents, in_batch) }
+    if succeeds and io.holds(snapshot.name, contents) {
+      is_image_of(result, :checked, contents, in_batch)
+    }
   }
 
   // The pages were counted before the traces were read, which may have been a while ago.
@@ -151,28 +212,43 @@ pub fn write(
   var first = 0
   while first < layout.page_count() {
     invariant 0 <= first <= in_batch.size and buffer.size == copy_buffer_pages * page_size
+    invariant by_page.size == in_batch.size
     invariant written.size == head.size + first * page_size and written[..head.size] == head
     invariant every contents: List<u8> {
       if io.holds(snapshot.name, contents) {
         contents.size == in_batch.size * page_size and every slot in 0..first {
           is_same_page(written[head.size..], slot, contents, layout.page_in[slot])
+            and checksums.is_for_page(by_page[layout.page_in[slot]], contents, layout.page_in[slot])
         }
       }
     }
 
     count = min(copy_buffer_pages, layout.page_count() - first)
     gather(snapshot, layout, first, edit buffer[..count * page_size])
-    for i in 0..count {
-      by_page[layout.page_in[first + i]] =
-        checksums.of_page(buffer[i * page_size..(i + 1) * page_size])
-    }
-
+    note_checksums(layout, first, buffer[..count * page_size], edit by_page)
     put(buffer[..count * page_size], edit written, add)
     first += count
   }
 
   put(checksums.encode(by_page), edit written, add)
   written
+}
+
+// Takes the pages for the slots from `first` on, and puts each one's checksum at its address.
+fn note_checksums(layout: Layout, first: Size, bytes: [u8], edit by_page: [u64]) {
+  require first + bytes.size / page_size <= layout.page_in.size, by_page.size == layout.page_in.size
+  claim every slot, page in layout.page_in {
+    if first <= slot < first + bytes.size / page_size {
+      checksums.is_for_page(by_page[page], bytes, slot - first)
+    } else {
+      by_page[page] == old by_page[page]
+    }
+  }
+
+  for i in 0..bytes.size / page_size {
+    by_page[layout.page_in[first + i]] =
+      checksums.of_page(bytes[i * page_size..(i + 1) * page_size])
+  }
 }
 
 // Every piece has to go through here, so that what's proved of `written` is true of the file.
@@ -211,7 +287,7 @@ fn gather(snapshot: io.File, layout: Layout, first: Size, edit into: [u8]) {
 
 // Returns all that comes before the first page.
 fn encode_head(in_batch: [Bool]) -> List<u8> {
-  claim has_head(result, in_batch) and result.size == head_size_of(in_batch)
+  claim has_head(result, :checked, in_batch) and result.size == head_size_of(in_batch)
 
   runs = address_table.encode(in_batch)
   var head = List.filled((table_at + runs.size).round_up(page_size), u8(0))
@@ -236,14 +312,13 @@ pub type Image {
 pub fn open(take file: io.File) -> Image {
   claim never uses files except [files.read]
 
-  // A whole image is accepted, and has the batch that it was packed with.
+  // A whole image is accepted, and has the batch and the checksums that it was packed with.
   claim every contents: List<u8> {
     every in_batch: List<Bool> {
-      if io.holds(file.name, contents) and is_whole_image(contents, in_batch) {
-        fails io.Error
-          or (succeeds
-            and result.layout.is_for(in_batch)
-            and result.head_size == head_size_of(in_batch))
+      every format: Format {
+        if io.holds(file.name, contents) and is_whole_image(contents, format, in_batch) {
+          fails io.Error or (succeeds and result.is_opened_from(contents, format, in_batch))
+        }
       }
     }
   }
@@ -298,29 +373,90 @@ fn read_checksums(file: io.File, head: Head) -> List<u64>? {
   some(checksums.decode(encoded, page_count) else fail Problem.damaged_table)
 }
 
-// Whether a file with these contents has each page of a snapshot where this image looks for it.
+// Whether this has the layout and the checksums of a whole image.
+spec fn Image.is_opened_from(self, contents: [u8], format: Format, in_batch: [Bool]) -> Bool {
+  @layout.is_for(in_batch) and @head_size == head_size_of(in_batch) and match @checksums {
+    some(by_page) => format is :checked and by_page == checksums_in(contents, in_batch)
+    none => format is :unchecked
+  }
+}
+
+// Whether a file with these contents has each page of a snapshot where this image looks for it, and
+// any checksums that this image expects are the snapshot's.
 pub spec fn Image.stores(self, contents: [u8], snapshot: [u8]) -> Bool {
   snapshot.size == @layout.page_in.size * page_size
-    and contents.size == @head_size + snapshot.size
+    and contents.size >= @head_size + snapshot.size
+    and (if @checksums is some(by_page) { checksums.are_for(by_page, snapshot) })
     and every slot, page in @layout.page_in {
       is_same_page(contents[@head_size..], slot, snapshot, page)
     }
 }
 
 // An image that `write` made, and that `open` has read the head of, leads back to the snapshot.
-pub proof fn reads_back(image: Image, contents: [u8], snapshot: [u8], in_batch: [Bool]) {
-  require is_image_of(contents, snapshot, in_batch)
-  require image.layout.is_for(in_batch), image.head_size == head_size_of(in_batch)
+pub proof fn reads_back(
+  image: Image,
+  contents: [u8],
+  format: Format,
+  snapshot: [u8],
+  in_batch: [Bool],
+) {
+  require is_image_of(contents, format, snapshot, in_batch)
+  require image.is_opened_from(contents, format, in_batch)
   claim image.stores(contents, snapshot)
+}
+
+// Whether each page in `bytes`, for the slots from `first` on, has the checksum for its address.
+spec fn Image.vouches_for(self, first: Size, bytes: [u8]) -> Bool {
+  @checksums is some(by_page) and every i in 0..bytes.size / page_size {
+    first + i < @layout.page_in.size
+      and @layout.page_in[first + i] < by_page.size
+      and checksums.is_for_page(by_page[@layout.page_in[first + i]], bytes, i)
+  }
+}
+
+// Pages that pass their checks are the snapshot's, even if one byte of the file has been changed.
+proof fn page_damage_shows(
+  image: Image,
+  contents: [u8],
+  snapshot: [u8],
+  at: Int,
+  byte: u8,
+  first: Size,
+  bytes: [u8],
+) {
+  spec start = image.head_size + first * page_size
+
+  require image.stores(contents, snapshot), image.vouches_for(first, bytes)
+  require 0 <= at < contents.size, start + bytes.size <= contents.size
+  require bytes == contents.with_item_at(at, byte)[start..start + bytes.size]
+
+  claim image.layout.has_pages_of(snapshot, first, bytes)
+
+  if start <= at < start + bytes.size / page_size * page_size {
+    i = (at - start) / page_size
+    page = image.layout.page_in[first + i]
+    good = snapshot[page * page_size..(page + 1) * page_size]
+    offset = at - start - i * page_size
+    prove is_same_page(contents[image.head_size..], first + i, snapshot, page)
+    prove good == contents[start + i * page_size..start + (i + 1) * page_size]
+    prove bytes[i * page_size..(i + 1) * page_size] == good.with_item_at(offset, byte)
+    crc.crc64_shows_change(0, good, offset, byte)
+    prove byte == contents[at]
+  }
 }
 
 // Fills `into` with the pages in the slots from `first` on, or fails at the first that's damaged.
 pub fn Image.read_slots(self, first: PageCount, edit into: [u8]) {
   claim never uses files except [files.read]
+
+  // Whatever happens to the file, every page is checked.
+  claim if succeeds and @checksums is not none { @vouches_for(first, into) }
+
+  // An undamaged image gives the snapshot's pages, and is never called damaged.
   claim every contents: List<u8> {
     every snapshot: List<u8> {
-      if succeeds and io.holds(@file.name, contents) and @stores(contents, snapshot) {
-        @layout.has_pages_of(snapshot, first, into)
+      if io.holds(@file.name, contents) and @stores(contents, snapshot) {
+        fails io.Error or (succeeds and @layout.has_pages_of(snapshot, first, into))
       }
     }
   }
@@ -332,6 +468,7 @@ pub fn Image.read_slots(self, first: PageCount, edit into: [u8]) {
         every byte: u8 {
           if succeeds
               and io.holds(@file.name, contents.with_item_at(at, byte))
+              and @checksums is not none
               and @stores(contents, snapshot) {
             @layout.has_pages_of(snapshot, first, into)
           }
@@ -341,14 +478,40 @@ pub fn Image.read_slots(self, first: PageCount, edit into: [u8]) {
   }
 
   read_fully(@file, @head_size + first * page_size, edit into)
-  expected = @checksums else return
-  for i in 0..into.size / page_size {
-    page = Int(@layout.page_in[first + i])
-    if checksums.of_page(into[i * page_size..(i + 1) * page_size]) != expected[page] {
-      @fail_if_changed()  // A good page of another image would look like a damaged one.
-      fail DamagedPage { address: page * page_size }
-    }
+  if @first_damaged_page(first, into) is some(page) {
+    @fail_if_changed()  // A good page of another image would look like a damaged one.
+    fail DamagedPage { address: page * page_size }
   }
+
+  prove every contents: List<u8> {
+    every snapshot: List<u8> {
+      every at in 0..contents.size {
+        every byte: u8 {
+          if into.size > 0
+              and io.holds(@file.name, contents.with_item_at(at, byte))
+              and @checksums is not none
+              and @stores(contents, snapshot) {
+            @layout.has_pages_of(snapshot, first, into)
+          }
+        }
+      }
+    }
+  } by {
+    page_damage_shows(self, contents, snapshot, at, byte, first, into)
+  }
+}
+
+// Takes the pages in the slots from `first` on. In an image without checksums, none is damaged.
+fn Image.first_damaged_page(self, first: PageCount, bytes: [u8]) -> PageCount? {
+  claim (result is none) == (@checksums is none or @vouches_for(first, bytes))
+
+  by_page = try @checksums
+  for i in 0..bytes.size / page_size {
+    page = @layout.page_in[first + i]
+    if checksums.of_page(bytes[i * page_size..(i + 1) * page_size]) != by_page[page] { return page }
+  }
+
+  none
 }
 
 // Call this after the last read. If the file has been rewritten since it was opened, the pages may
