@@ -307,17 +307,23 @@ pub type Image {
   pub readonly checksums: List<u64>?,  // By page. They're none if the format has none.
 }
 
+// Whether the system has failed to read a file, as opposed to our refusing what it read.
+spec fn has_failed_read() -> Bool {
+  io.File.stat failed or io.File.size failed or io.File.read_exact failed
+}
+
 // Reads and checks the header, the table and the checksums, but none of the pages. The checksums
 // are kept, so a file that's rewritten later can't vouch for its own pages.
 pub fn open(take file: io.File) -> Image {
   claim never uses files except [files.read]
 
-  // A whole image is accepted, and has the batch and the checksums that it was packed with.
+  // A whole image of any size opens, with the batch and the checksums that it was packed with.
   claim every contents: List<u8> {
     every in_batch: List<Bool> {
       every format: Format {
         if io.holds(file.name, contents) and is_whole_image(contents, format, in_batch) {
-          fails io.Error or (succeeds and result.is_opened_from(contents, format, in_batch))
+          (fails io.Error and has_failed_read())
+            or (succeeds and result.is_opened_from(contents, format, in_batch))
         }
       }
     }
