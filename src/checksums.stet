@@ -61,7 +61,6 @@ pub fn encode(by_page: [u64]) -> List<u8> {
 
   var encoded = List.filled(encoded_size(by_page.size), u8(0))
   for page, checksum in by_page {
-    invariant encoded.size == size_for(by_page.size)
     invariant every done in 0..page { encoded.load_le64((1 + done) * entry_size) == by_page[done] }
 
     encoded.store_le64((1 + page) * entry_size, checksum)

@@ -148,16 +148,8 @@ pub proof fn opens_as_before(bytes: [u8], in_batch: [Bool], at: Int, byte: u8) {
   claim is_whole_image(changed, :checked, in_batch)
   claim checksums_in(changed, in_batch) == checksums_in(bytes, in_batch)
 
-  head_size = head_size_of(in_batch)
-  pages_end = pages_end_of(in_batch)
-  if byte == bytes[at] {
-    prove changed == bytes
-  } else if at < head_size or at >= pages_end {
-    damage_shows(bytes, at, byte)
-  } else {
-    prove changed[..head_size] == bytes[..head_size] and changed[pages_end..] == bytes[pages_end..]
-    prove changed[page_count_at..head_size] == bytes[page_count_at..head_size]
-  }
+  is_in_page = head_size_of(in_batch) <= at < pages_end_of(in_batch)
+  if byte != bytes[at] and not is_in_page { damage_shows(bytes, at, byte) }
 }
 
 // Returns how many pages a snapshot has. It's a plain dump of memory, starting at address 0.
@@ -443,11 +435,7 @@ proof fn page_damage_shows(
     page = image.layout.page_in[first + i]
     good = snapshot[page * page_size..(page + 1) * page_size]
     offset = at - start - i * page_size
-    prove is_same_page(contents[image.head_size..], first + i, snapshot, page)
-    prove good == contents[start + i * page_size..start + (i + 1) * page_size]
-    prove bytes[i * page_size..(i + 1) * page_size] == good.with_item_at(offset, byte)
     crc.crc64_shows_change(0, good, offset, byte)
-    prove byte == contents[at]
   }
 }
 
