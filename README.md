@@ -54,14 +54,21 @@ A **trace** is one start, from when the process resumes until it answers its fir
     300  write   0x2000040 01ff      # an address and the bytes, in hex
     900  release 0x100000  0x200000  # whole pages, which then read as zeros
 
-An **image** has a header, the table, the batch and then the other pages. src/image.stet has the format. The header and the table have a checksum, but the pages don't.
+An **image** has a header, the table, the batch, the other pages and then a checksum of 8 bytes for each page. src/image.stet has the format. `restore` checks each page that it reads, and stops at the first bad one:
 
-On 2 GiB and eight traces of half a million lines each, `pack` took 1.5 s and 13 MiB of memory, which is as quick as copying and syncing the file. `restore` took 0.9 s, and as much memory as the snapshot.
+    lazy-restore: image: the page at 0x3000 is damaged
+
+That's the page's address in memory. The checksums don't count toward the table or the budget, and take no simulated time, so neither report shows them.
+
+An image that was packed before there were checksums still restores, with a line on standard error that says its pages are unchecked. To give it checksums, restore it with an empty trace and `--out`, and pack that.
+
+On 2 GiB and eight traces of half a million lines each, `pack` took 2.6 s and 14 MiB of memory. `restore` with `--out` took 3.3 s, and as much memory as the snapshot. Most of that time was the system's.
 
 ## Limits
 
 - `restore` may need as much memory as the snapshot, even without `--out`.
-- A change to a snapshot or a trace while it's being read may go unnoticed if it keeps the file's size and time, as `cp -p` or a write through `mmap` can.
+- A change to a snapshot or a trace while it's being read may go unnoticed if it keeps the file's size and time, as `cp -p` or a write through `mmap` can. So may one to an image without checksums.
+- The checksums are CRCs, which catch accidents. Someone who can write to an image can forge them.
 
 ## What's proved
 
@@ -69,13 +76,15 @@ These say what's true when a command succeeds. They don't rule out a panic or an
 
 **Packing**
 - Each page's count is the number of starts that read or wrote it before releasing it. The batch that `pack` writes fits `--budget`, and has no page below `--min-starts`. No other page is left out while there's room, or for one that fewer starts needed. This starts from the events that were counted: getting them from the traces' text is only tested.
-- The bytes that make up an image are a header, a table that decodes to that batch, and each page of the snapshot in a slot of its own. The batch has the first slots. That these bytes, and no others, reach the file is only tested.
-- A whole image is never accepted as a snapshot.
+- The bytes that make up an image are a header, a table that decodes to that batch, each page of the snapshot in a slot of its own, and the pages' checksums. The batch has the first slots. That these bytes, and no others, reach the file is only tested.
+- A whole image, with or without checksums, is never accepted as a snapshot.
 
 **Opening an image**
-- An image that `pack` made is never refused as a bad one. Once it's open, it has the batch that it was packed with, and reading a slot gives the snapshot's bytes for that slot's page.
-- If any one byte of a good image's header, table or padding is changed, the image is refused. Wider damage there is left to the 32-bit checksum. Damage to a page isn't noticed at all.
+- An undamaged image of any size, with or without checksums, opens unless the system fails to read it. It has the batch that it was packed with. None of its pages is ever called damaged, and a slot that's read gives the snapshot's bytes for that slot's page.
+- If any one byte of a good image's header, table, checksums or padding is changed, the image is refused. If the byte is in a page, and the image has checksums, no read gives a wrong page. Wider damage is left to the checksums, which have 32 bits for the header and the table, and 64 for the rest.
+- If an image has checksums, every page that's read from it matches the one that was loaded for its address, even if the file changes meanwhile. That a bad page stops the command, and which address it names, is only tested.
 - No line of a trace and no address table can crash the code that parses it.
+- A trace's line is never accepted with a CR before its last byte. Splitting the trace into lines is only tested.
 
 **Restoring**
 - The process resumes with the whole batch and no other page. No page is missing when the memory is saved or the report is made.
@@ -86,11 +95,15 @@ These say what's true when a command succeeds. They don't rule out a panic or an
 ## What's only tested
 
 - Both commands from end to end: the traces' text, the image's file, the saved memory, and the restore report's table, faults, late pages and checksum. These are compared with plain versions in src/plain.tests, on generated starts of 12 pages. The plain storage moves a microsecond at a time, and also checks the order of the reads. On 256 MiB, the batch and the memory are compared with Python's.
+- On generated starts, that `restore` names the first flipped, zeroed, misplaced or foreign page that it reads, and that any one changed byte gives a refusal or the right report and memory.
+- On generated traces, that every event counts or the first stray CR's line is named.
+- That a snapshot of 5 GiB packs and restores. That script, test/huge.sh, needs as much disk and memory.
 - That lower addresses win a tie for the batch, which is compared with a plain sort.
-- By examples: the options' defaults, the time that a long table takes, the rest of both reports, the outputs' permissions, and the refusal of bad input.
+- By examples: the options' defaults, the time that a long table takes, the rest of both reports, the outputs' permissions, the checksums' size, the restore of an image that has none, and the refusal of bad input.
 - That a kill, a power cut or a failing disk leaves the old output or the new one.
 
 ## What's checked as it runs
 
 - That the snapshot, the image or a trace didn't change while it was being read. This goes by the file's size and time. Tests rewrite the file before each of a command's file operations.
+- That each page that's read matches its checksum, if the image has them.
 - That the process never reads or writes a page that's still missing, which would be a panic.

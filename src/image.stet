@@ -174,7 +174,7 @@ pub fn count_pages(snapshot: io.File) -> PageCount {
   PageCount.of(size / page_size) else fail Problem.too_large
 }
 
-// Memory can begin with any bytes, even `magic`, so the size and the checksum have to fit too.
+// Memory can begin with any bytes, even an image's, so the size and the checksum have to fit too.
 fn is_image(file: io.File) -> Bool {
   _ = read_head(file) catch Problem(_) { return false }
   true
