@@ -7,27 +7,37 @@ None.
 1. A page that arrives in the background never overwrites one that my process has changed or released.
 2. When my process waits for a page, that page is read before any queued background read.
 3. The opening batch fits my budget, and no page is left out of it for one that fewer starts needed, or while there's room.
-4. Every page comes back at its own address: my process reads, and ends up with, the same bytes as if everything had been loaded first.
+4. Every page comes back at its own address: with any options, my process reads, and ends up with, the same bytes as if everything had been loaded first.
 5. An image with a damaged table is refused, and a pack that fails leaves my files as they were.
 6. Whichever one byte of an image with checksums is changed, `restore` either refuses it or gives exactly the right report and memory.
-7. An undamaged image, with or without checksums, is never refused as damaged, and both kinds give the same report and memory.
+7. An undamaged image of any kind is never refused as damaged, and gives the same report and memory with or without checksums.
+8. However large the read-ahead, a fault waits at most for the read that had begun and a read of one page.
+9. The warm list fits its size, and no page is left out while there's room, or left out or stored later for one that ranks below it.
 
 ## Other rules
 - A start needs a page if it reads or writes it before releasing it. It counts once, however often it does.
 - A trace that's named twice is two starts.
 - While the budget has room, one start is enough to put a page in the batch, unless `--min-starts` asks for more.
 - Among pages that as many starts needed, lower addresses go in the batch first.
-- The budget counts only pages, and not the header or the table. It and `--read-size` are rounded down to whole pages.
+- The warm list takes pages that some start needed and that aren't in the batch, whatever `--budget` and `--min-starts` are. Those that more starts needed rank first, then those with the earliest need in any of those starts, and then the lower addresses. A use of a page that the start has released isn't a need, however early it is.
+- An image stores the batch in address order, the warm list in ranked order, and the other pages in address order. An empty list gives the same image and report as no `--warm`.
+- The list's table takes at most 10 bytes for each run of neighboring pages. A run is pages that follow each other in the list, and whose addresses go up, or down, a page at a time. The report's table size is the batch's alone.
+- An image with a list has checksums. It's refused as damaged if the list names a page twice, in the batch or past the end.
+- The budget and `--warm` count only pages, and not the header or the tables. They, `--read-size` and `--read-ahead` are rounded down to whole pages.
 - Sizes are powers of 1,024, so 1K and 1KB are both 1,024 bytes.
 - The process has one thread, and the storage does one read at a time. A read takes the latency, plus its size over the bandwidth.
-- The header, the table and the batch are one read. So is loading everything first, which pays for no header or table.
-- The process resumes only when the whole batch has arrived, and that time counts as waiting.
-- A fault waits for a read that has begun.
-- A fault fetches one page. A write to a missing page faults even if it covers the whole page, and a release never does.
-- Background reads go through the image in order. Each begins at a missing page, and any page in it that isn't missing when it arrives is dropped and counted as late.
+- The header and both tables, padded to whole pages together, are one read with the batch. So is loading everything first, which pays for no header or table.
+- The process resumes only when the whole batch has arrived, and that time counts as waiting. It doesn't wait for the warm list's pages.
+- A fault waits for a read that has begun, and starts no read of its own if that brings its page. It still counts as a fault.
+- A fault's read fetches its page, and up to `--read-ahead` of those that follow it in the image. It stops before the first that isn't missing when the read begins, and pays the latency once.
+- The fault's page arrives when a read of it alone would end. The others arrive together when the whole read ends, and until then the storage does nothing else. A page that arrives just as it's used causes no fault.
+- If `--read-ahead` is at least a page, the report counts the extra pages, even late ones, and those of them that this start needed.
+- A write to a missing page faults even if it covers the whole page, and a release never does.
+- Background reads go through the image in order. Each begins at a missing page, and may run past the warm list's end.
+- Any page, even one that was read ahead, is dropped and counted as late if it isn't missing when it arrives.
 - The process answers at its trace's last event. The background reads then go on until no page is missing.
 - A trace's times can't go back, and its sizes can't be zero or reach past the snapshot. The first bad line stops the command, and nothing is written.
-- A snapshot has to be a regular file of whole pages, and smaller than 16 TiB. It can't be an image, with or without checksums. To get an image's snapshot back, restore it with an empty trace and `--out`.
+- A snapshot has to be a regular file of whole pages, and smaller than 16 TiB. It can't be an image of any kind. To get an image's snapshot back, restore it with an empty trace and `--out`.
 - If the snapshot changes size while the traces are read, or is rewritten while it's copied, or the image is rewritten during a replay, or a trace changes while it's read, the command stops and nothing is written. That goes by the file's size and time. To use a trace that's still being recorded, pipe it in. Replacing a file by a rename, as `pack` does, is harmless.
 - Every page that's read from an image is checked before the process can see it, even one that's then dropped as late. A released page that's never read isn't checked.
 - A page is bad if it isn't the one that was packed for its address. The first bad page that's read stops `restore`, with exit code 1, no report and `--out` as it was. If the image's size or time has changed, the exit code is 2 instead.
