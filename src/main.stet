@@ -34,6 +34,7 @@ data RestoreOptions {
   latency: Latency = 100us,  // the storage's delay for each read
   bandwidth: Bandwidth = ByteSize { bytes: 500 << 20 },  // how much the storage reads in a second
   read_size: ReadSize = ByteSize { bytes: 128 << 10 },  // the most that one background read fetches
+  read_ahead: ByteSize = ByteSize { bytes: 0 },  // the most that a fault fetches after its own page
 }
 
 type Latency = Duration where it >= 0s, "can't be negative"
@@ -44,7 +45,10 @@ Command is cli.Cli
 PackOptions is cli.Cli { out as "-o --out IMAGE", budget as "--budget SIZE" }
 
 RestoreOptions is cli.Cli {
-  out as "-o --out MEMORY", bandwidth as "--bandwidth SIZE", read_size as "--read-size SIZE"
+  out as "-o --out MEMORY",
+  bandwidth as "--bandwidth SIZE",
+  read_size as "--read-size SIZE",
+  read_ahead as "--read-ahead SIZE"
 }
 
 // `place` is a file's name, with the line's number if it has lines.
@@ -99,7 +103,7 @@ fn learn(traces: [cli.File], page_count: PageCount) -> Tally {
 
 fn replay(image_file: cli.File, trace_file: cli.File, options: RestoreOptions) -> Text {
   // The replay has the image's own layout and head, and only gets events that fit its memory.
-  claim before Restore.new(layout, head_size, _, _, _) {
+  claim before Restore.new(layout, head_size, _, _, _, _) {
     any image.open(_) returned opened { layout == opened.layout and head_size == opened.head_size }
   }
 
@@ -132,6 +136,7 @@ fn replay(image_file: cli.File, trace_file: cli.File, options: RestoreOptions) -
     source.head_size,
     speed,
     background_pages,
+    options.read_ahead.bytes / page_size,
     (slot, edit into) => source.read_slots(slot, edit into),
   )
 

@@ -8,7 +8,7 @@ import server/scenarios {
   run_command, wait, write_file,
 }
 import ./helpers { lettered_snapshot, sample_snapshot }
-import ./plain { SmallRead, Step, model_pages }
+import ./plain { Ahead, SmallRead, Step, model_pages }
 
 // Both starts need pages 2 and 5, and only one needs page 0 or page 7.
 const first_start = "0 read 0x2000 8\n10 write 0x5000 ff\n20 read 0 1\n"
@@ -176,6 +176,64 @@ test "restore reports the waits and saves the memory, as worked by hand" with sc
   })
 }
 
+// Three starts of twelve pages. All of them need page 2, and two need pages 9, 5 and 6.
+fn with_three_starts(scene: fn()) {
+  snapshot = lettered_snapshot("abcdefghijkl")
+  files: List<(Str, [u8])> = [
+    ("snap", snapshot),
+    (
+      "a",
+      "0 read 0x2000 8\n10 read 0x9000 8\n20 read 0x5ffc 8\n30 release 0x0 4096\n40 read 0x0 8\n",
+    ),
+    (
+      "b",
+      "0 read 0x2010 8\n1 read 0xb000 8\n25 write 0x6000 ff\n26 read 0x5000 8\n90 read 0x9000 8\n",
+    ),
+    ("c", "0 write 0x2000 01\n50 read 0x3000 8\n"),
+  ]
+
+  scenarios.run(main, autostart: false, files: files, scene)
+}
+
+test "one event can wait for the pages that its own fault read ahead" with scenarios {
+  with_three_starts(() => {
+    expect run_command("pack snap a b c --budget 4K --out image").exit_code == 0
+    write_file("span", "0 read 0x5000 16384\n")
+    options = "--bandwidth 4096000 --read-size 8K --read-ahead 9K"
+    expect run_command("restore image span {options}") == CommandResult {
+      stdout: """
+                           load first       lazy
+        wait to resume      12.100 ms   2.100 ms
+        wait on faults       0.000 ms   4.200 ms
+        total wait          12.100 ms   6.300 ms
+        first answer at     12.100 ms   6.300 ms
+        last read ends at   12.100 ms  13.600 ms
+
+        The lazy restore saved 5.800 ms, or 47.9% of the wait.
+        faults: 3, and the longest took 2.000 ms
+        pages read ahead: 4, and the start needed 2
+        late pages dropped: 0
+        checksum of the bytes that the process read: c332591c
+
+        """,
+    }
+
+    refused = run_command("restore image span --read-ahead lots")
+    expect refused.exit_code == 2 and refused.stderr.contains("read-ahead")
+  })
+}
+
+// At this bandwidth, any read's bytes take one nanosecond.
+test "pages that arrive along with a fault's own cause no more faults" with scenarios {
+  with_three_starts(() => {
+    expect run_command("pack snap a --budget 0 --out image").exit_code == 0
+    write_file("span", "0 read 0x5000 16384\n")
+    printed = run_command("restore image span --bandwidth 1P --read-ahead 12K").stdout
+    expect lines_of(printed)[8..10]
+      == ["faults: 1, and the longest took 0.100 ms", "pages read ahead: 3, and the start needed 3"]
+  })
+}
+
 // Returns a report's lines, with one space between columns.
 fn lines_of(printed: Str) -> List<Text> {
   printed.lines().map(line => line.words().list().join(" "))
@@ -187,20 +245,21 @@ type Start = List<Step> where it.size <= 8
 type Room = Int where 0 <= it <= model_pages
 type FewStarts = Int where 1 <= it <= 3
 
-// `spare` is a part of a page, which the budget and the read size both have to round away.
+// `spare` is a part of a page, which every size has to round away.
 test "both commands match plain versions, from the traces to the report" (
   earlier: [Start; 3],
   steps: Start,
   room: Room,
   min_starts: FewStarts,
   background_pages: SmallRead,
+  ahead: Ahead,
   spare: plain.Offset,
 ) with scenarios {
   needed_by = plain.count_needs(earlier.map(start => copy start[..]))
   chosen = plain.choose(needed_by, room, min_starts)
   in_batch = List.filled_by(model_pages, page => chosen.has(page))
   order = chosen + List.filled_by(model_pages, page => page).filter(page => not in_batch[page])
-  times = plain.run_timed(in_batch, background_pages, steps)
+  times = plain.run_timed(in_batch, background_pages, ahead, steps)
   flat = plain.run_flat(plain.events_of(steps))
 
   scenarios.run(main, autostart: false, () => {
@@ -218,7 +277,8 @@ test "both commands match plain versions, from the traces to the report" (
 
     write_file("new", plain.trace_of(steps))
     storage = "--latency 10us --bandwidth 4096000000 --read-size {background_pages * 4096 + spare}"
-    lines = lines_of(run_command("restore image new -o memory {storage}").stdout)
+    read_ahead = "--read-ahead {ahead * 4096 + spare}"
+    var lines = lines_of(run_command("restore image new -o memory {storage} {read_ahead}").stdout)
     eager = 10 + model_pages
     expect lines[1..6] == [
       "wait to resume {ms(eager)} {ms(times.resumed_at)}",
@@ -227,6 +287,11 @@ test "both commands match plain versions, from the traces to the report" (
       "first answer at {ms(eager + steps.sum(step => step.pause))} {ms(times.answered_at)}",
       "last read ends at {ms(eager)} {ms(times.last_read_ends_at)}",
     ]
+
+    if ahead > 0 {
+      (extra, needed) = (times.pages_ahead.size, times.needed_ahead(steps))
+      expect lines.remove(9) == "pages read ahead: {extra}, and the start needed {needed}"
+    }
 
     expect lines[8..] == [
       "faults: {times.waits.size}, and the longest took {ms(times.waits.max() else 0)}",
@@ -287,7 +352,8 @@ test "the most extreme options and times don't overflow" with scenarios {
     expect run_command("pack snap a -o image --budget {each("0", "8191P")}").exit_code == 0
     write_file("late", "0 read 0 1\n9223372036854775807 read 0 0x8000")
     options = "--latency 300000000h --bandwidth {each("1", "8191P")} --read-size 8191P"
-    expect run_command("restore image late {options}").exit_code == 0
+    read_ahead = "--read-ahead {each("0", "8191P")}"
+    expect run_command("restore image late {options} {read_ahead}").exit_code == 0
   })
 }
 
@@ -301,7 +367,7 @@ test "restore refuses bad input, and writes nothing" with scenarios {
       == refusal(1, "snap: this isn't an image made by `pack`")
     expect run_command("restore image a -o {each("image", "a")}")
       == refusal(2, "--out is one of the inputs")
-    bad_option = each("--bandwidth 0", "--read-size 4095", "--latency=-1us")
+    bad_option = each("--bandwidth 0", "--read-size 4095", "--latency=-1us", "--read-ahead lots")
     expect run_command("restore image a -o memory {bad_option}").exit_code == 2
     expect read_file_bytes("memory") is none
   })
@@ -516,12 +582,18 @@ fn pack_model(snapshot: [u8], in_batch: [Bool]) -> List<u8> {
 }
 
 // Replays a start against these bytes on the model's storage, and returns what's in --out too.
-fn restore_model(image: [u8], steps: [Step], read_pages: Int) -> (CommandResult, List<u8>?) {
+fn restore_model(
+  image: [u8],
+  steps: [Step],
+  read_pages: Int,
+  ahead: Int,
+) -> (CommandResult, List<u8>?) {
   write_file("image", image)
   write_file("new", plain.trace_of(steps))
   write_file("memory", "as it was")
   storage = "--latency 10us --bandwidth 4096000000 --read-size {read_pages * 4096}"
-  (run_command("restore image new -o memory {storage}"), read_file_bytes("memory"))
+  ended = run_command("restore image new -o memory {storage} --read-ahead {ahead * 4096}")
+  (ended, read_file_bytes("memory"))
 }
 
 type Slot = plain.ModelPage
@@ -535,11 +607,12 @@ test "the first bad page that's read is named, and one that's never read does no
   in_batch: [Bool; model_pages],
   steps: Start,
   read_pages: SmallRead,
+  ahead: Ahead,
   harms: Harms,
 ) with scenarios {
   pages = List.filled_by(model_pages, page => page)
   page_in = pages.filter(page => in_batch[page]) + pages.filter(page => not in_batch[page])
-  slots_read = plain.run_timed(in_batch, read_pages, steps).reads
+  slots_read = plain.run_timed(in_batch, read_pages, ahead, steps).reads
     .flat_map(((first, count)) => List.filled_by(count, i => first + i))
 
   scenarios.run(main, autostart: false, () => {
@@ -556,10 +629,10 @@ test "the first bad page that's read is named, and one that's never read does no
       }
     }
 
-    got = restore_model(bad, steps, read_pages)
+    got = restore_model(bad, steps, read_pages, ahead)
     match slots_read.first_where(slot => stored_page(bad, slot) != stored_page(good, slot)) {
       some(slot) => expect got == (bad_page(page_in[slot]), copy "as it was".bytes)
-      none => expect got.0.exit_code == 0 and got == restore_model(good, steps, read_pages)
+      none => expect got.0.exit_code == 0 and got == restore_model(good, steps, read_pages, ahead)
     }
   })
 }
@@ -570,6 +643,7 @@ type PagesFromEnd = Int where 1 <= it <= model_pages + 2
 test "whichever byte is changed, the image is refused or the restore is right" (
   in_batch: [Bool; model_pages],
   steps: Start,
+  ahead: Ahead,
   back: PagesFromEnd,
   offset: plain.Offset,
   bits: Flip,
@@ -578,9 +652,9 @@ test "whichever byte is changed, the image is refused or the restore is right" (
     good = pack_model(sample_snapshot(model_pages), in_batch)
     var bad = copy good
     bad[max(good.size - back * 4096, 0) + offset] ^= bits
-    (ended, memory) = restore_model(bad, steps, 2)
+    (ended, memory) = restore_model(bad, steps, 2, ahead)
     if ended.exit_code == 0 {
-      expect (ended, memory) == restore_model(good, steps, 2)
+      expect (ended, memory) == restore_model(good, steps, 2, ahead)
     } else {
       expect ended.exit_code == 1 and ended.stdout == "" and memory == copy "as it was".bytes
     }

@@ -9,6 +9,7 @@ pub const model_pages = 12
 pub type ModelPage = Int where 0 <= it < model_pages
 pub type Pause = Int where 0 <= it <= 15
 pub type SmallRead = Int where 1 <= it <= 5
+pub type Ahead = Int where 0 <= it <= model_pages
 pub type Verb = read | write | release
 pub type Offset = Int where 0 <= it < page_size
 
@@ -99,7 +100,10 @@ pub data Timeline {
   last_read_ends_at: Int,
   waits: List<Int> = [],  // One for each fault.
   dropped_pages: Int = 0,
-  reads: List<(Int, Int)> = [],  // The first slot and the length of each.
+  pages_ahead: List<Int> = [],
+
+  // The first slot and the length of each. What a fault reads ahead is listed after its own page.
+  reads: List<(Int, Int)> = [],
 }
 
 // A plain version of the storage, which moves a microsecond at a time and keeps a real queue.
@@ -107,17 +111,22 @@ data Storage {
   order: List<Int>,  // The pages, as the image has them.
   queue: List<Int>,
   background_pages: Int,
+  ahead_pages: Int,
   settled: Set<Int>,  // The pages that have arrived or been released.
   reading: List<Int> = [],
+  then_reading: List<Int> = [],  // The rest of a fault's read, which pays no latency.
   micros_left: Int = 0,
   clock: Int,
   timeline: Timeline,
 }
 
-fn Storage.begin(edit self, take pages: List<Int>) {
-  slot = @order.find(pages[0]) else panic("every page is in the image")
-  @timeline.reads.push((slot, pages.size))
-  @micros_left = 10 + pages.size
+fn Storage.slot_of(self, page: Int) -> Int {
+  @order.find(page) else panic("every page is in the image")
+}
+
+fn Storage.begin(edit self, take pages: List<Int>, latency: Int = 10) {
+  @timeline.reads.push((@slot_of(pages[0]), pages.size))
+  @micros_left = latency + pages.size
   @reading = pages
 }
 
@@ -126,6 +135,11 @@ fn Storage.tick(edit self, fault: Int?) {
     while @queue.first() is some(page) and @settled.has(page) { _ = @queue.remove(0) }
     if fault is some(page) {
       @begin([page])
+      for next in @order[@slot_of(page) + 1..].first_items(@ahead_pages) {
+        if @settled.has(next) { break }
+        @then_reading.push(next)
+        @timeline.pages_ahead.push(next)
+      }
     } else if not @queue.is_empty() {
       @begin(copy @queue.first_items(@background_pages))
       @queue.remove_range(0, @reading.size)
@@ -138,11 +152,23 @@ fn Storage.tick(edit self, fault: Int?) {
     @timeline.last_read_ends_at = @clock
     @timeline.dropped_pages += @reading.count(page => @settled.has(page))
     @settled.extend(replace(edit @reading, []))
+    if not @then_reading.is_empty() { @begin(replace(edit @then_reading, []), latency: 0) }
   }
 }
 
+// Returns how many of the pages that were read ahead this start needed.
+pub fn Timeline.needed_ahead(self, steps: [Step]) -> Int {
+  needed_by = count_needs([copy steps])
+  @pages_ahead.count(page => needed_by[page] > 0)
+}
+
 // The image's header and table take one page.
-pub fn run_timed(in_batch: [Bool], background_pages: Int, steps: [Step]) -> Timeline {
+pub fn run_timed(
+  in_batch: [Bool],
+  background_pages: Int,
+  ahead_pages: Int,
+  steps: [Step],
+) -> Timeline {
   all_pages = List.filled_by(model_pages, page => page)
   batch = all_pages.filter(page => in_batch[page])
   queue = all_pages.filter(page => not in_batch[page])
@@ -151,6 +177,7 @@ pub fn run_timed(in_batch: [Bool], background_pages: Int, steps: [Step]) -> Time
     order: batch + queue,
     queue,
     background_pages,
+    ahead_pages,
     settled: Set.of(batch),
     clock,
     timeline: Timeline { resumed_at: clock, last_read_ends_at: clock },

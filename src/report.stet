@@ -47,13 +47,19 @@ pub fn of_restore(restore: Restore, eager_wait: Nanos) -> Text {
     ["last read ends at", millis(eager_wait), millis(restore.idle_since)],
   ]
 
-  """
-    {unicode.format_table(rows, [:left, :right, :right])}
-    {verdict(lazy_wait, eager_wait)}
-    faults: {stats.faults}, and the longest took {millis(stats.longest_fault)}
-    late pages dropped: {stats.dropped_pages}
-    checksum of the bytes that the process read: {Int(stats.read_checksum).hex(8)}
-    """
+  var lines: List<Text> = [
+    unicode.format_table(rows, [:left, :right, :right]),
+    verdict(lazy_wait, eager_wait),
+    "faults: {stats.faults}, and the longest took {millis(stats.longest_fault)}",
+  ]
+
+  if restore.ahead_pages > 0 {
+    lines.push("pages read ahead: {stats.pages_ahead}, and the start needed {stats.needed_ahead}")
+  }
+
+  lines.push("late pages dropped: {stats.dropped_pages}")
+  lines.push("checksum of the bytes that the process read: {Int(stats.read_checksum).hex(8)}")
+  lines.join("\n")
 }
 
 fn verdict(lazy_wait: Nanos, eager_wait: Nanos) -> Text {

@@ -2,6 +2,8 @@
 //
 // The storage does one read at a time. First it reads the opening batch, and the process resumes.
 // After that, it serves a fault if there is one, and otherwise works through the rest of the image.
+// A fault's read may go on past its page. The process doesn't wait for that part, but the storage
+// is busy until it ends.
 //
 // Each method takes `fetch`, which fills a buffer with the pages in the slots from a given one on.
 
@@ -18,18 +20,16 @@ const buffer_pages = 64
 
 pub type ReadPages = Size where it >= 1
 
-// A read of the slots from `first` up to `end`.
-data Read { first: Size, end: Size, done_at: Nanos }
-
-spec fn began_at(read: Read, speed: Speed) -> Int {
-  read.done_at - speed.time_to_read(Size.of((read.end - read.first) * page_size) else 0)
-}
+// A read, or a part of one, that brings the slots from `first` up to `end` all at once.
+data Read { first: Size, end: Size, began_at: Nanos, done_at: Nanos }
 
 pub data Stats {
   batch_wait: Nanos = 0,
   fault_wait: Nanos = 0,
   longest_fault: Nanos = 0,
   faults: Int = 0,
+  pages_ahead: Int = 0,    // The extra pages that faults' reads fetched.
+  needed_ahead: Int = 0,   // Those of them that the process used before releasing them.
   dropped_pages: Int = 0,  // These arrived when the process already had them, or had released them.
   read_checksum: u32 = 0,  // The CRC-32C of all the bytes that the process has read.
 }
@@ -38,7 +38,9 @@ pub type Restore {
   layout: Layout,
   speed: Speed,
   background_pages: ReadPages,
+  pub readonly ahead_pages: Size,  // The most pages that a fault's read fetches besides its own.
   pub readonly memory: Memory,
+  untouched_ahead: List<Bool>,  // By page: whether it was read ahead, and no event has touched it.
   pub readonly now: Nanos = 0,
   pub readonly idle_since: Nanos = 0,  // When the storage last finished a read.
   in_progress: Read? = none,
@@ -50,7 +52,9 @@ pub type Restore {
   // No missing page is ever left off the queue.
   claim @queued_from <= @layout.page_in.size and @has_slots(0, @queued_from)
   // No read is in progress that began at this very moment, so a fault now would win the tie.
-  claim if @in_progress is some(read) { began_at(read, @speed) < @now }
+  claim if @in_progress is some(read) { read.began_at < @now }
+  // A read that has ended has been delivered, so no fault is counted for a page that has arrived.
+  claim if @in_progress is some(read) { @now < read.done_at }
   claim every method { @layout == old @layout and @speed == old @speed }
 
 // Reads the opening batch, along with the `head_size` bytes of header and table in front of it.
@@ -59,6 +63,7 @@ pub fn Restore.new<E>(
   head_size: Size,
   speed: Speed,
   background_pages: ReadPages,
+  ahead_pages: Size,
   fetch: fn(Size, edit [u8]) fails E,
 ) -> Restore {
   // The process resumes with the whole batch, having waited for one read of it and no more.
@@ -78,10 +83,11 @@ pub fn Restore.new<E>(
   }
 
   memory = Memory(layout.page_count())
+  untouched_ahead = List.filled(layout.page_count(), false)
   end = layout.batch_size
-  var restore = Restore { layout, speed, background_pages, memory }
+  var restore = Restore { layout, speed, background_pages, ahead_pages, memory, untouched_ahead }
   done_at = speed.time_to_read(head_size + end * page_size)
-  restore.deliver(Read { first: 0, end, done_at }, fetch)
+  restore.deliver(Read { first: 0, end, began_at: 0, done_at }, fetch)
   restore.now = done_at
   restore.stats.batch_wait = done_at
   restore
@@ -149,6 +155,11 @@ fn Restore.touch(edit self, page: Size, event: Event) {
     }
   }
 
+  if @untouched_ahead[page] {
+    @untouched_ahead[page] = false
+    if event.action is not :release(_) { @stats.needed_ahead += 1 }
+  }
+
   page_start = page * page_size
   from = max(event.address, page_start)
   to = min(event.end_address(), page_start + page_size)
@@ -169,12 +180,14 @@ fn Restore.touch(edit self, page: Size, event: Event) {
 fn Restore.fault<E>(edit self, page: Size, fetch: fn(Size, edit [u8]) fails E) {
   // Nothing is taken off the background queue, and only a read that began earlier goes first.
   claim @queued_from == old @queued_from
-  claim before Restore.deliver(_, read, _) {
-    (read == old @in_progress and began_at(read, old @speed) < old @now)
+  claim before Restore.deliver(restore, read, _) {
+    (read == old @in_progress and read.began_at < old @now)
       or (read.first == old @layout.slot_of[page] and read.end == read.first + 1)
+      or (read.first == old @layout.slot_of[page] + 1 and not restore.memory.is_missing(page))
   }
 
-  // However long the queue is, the process gets its page within one more read of a single page.
+  // However long the queue or the read-ahead is, the process gets its page within one more read of
+  // a single page.
   claim if succeeds {
     not @memory.is_missing(page)
       and @now <= old (@in_progress?.done_at else @now) + @speed.time_to_read(page_size)
@@ -191,8 +204,14 @@ fn Restore.fault<E>(edit self, page: Size, fetch: fn(Size, edit [u8]) fails E) {
 
   if @memory.is_missing(page) {
     slot = Int(@layout.slot_of[page])
+    began_at = ready_at
     ready_at += @speed.time_to_read(page_size)
-    @deliver(Read { first: slot, end: slot + 1, done_at: ready_at }, fetch)
+    ahead = @read_ahead(slot, began_at)
+    @deliver(Read { first: slot, end: slot + 1, began_at, done_at: ready_at }, fetch)
+    if ahead is some(rest) {
+      // On storage that's fast enough, the rest arrives in the same nanosecond.
+      if rest.done_at > ready_at { @in_progress = rest } else { @deliver(rest, fetch) }
+    }
   }
 
   wait = ready_at - @now
@@ -200,6 +219,21 @@ fn Restore.fault<E>(edit self, page: Size, fetch: fn(Size, edit [u8]) fails E) {
   @stats.fault_wait += wait
   @stats.longest_fault = max(@stats.longest_fault, wait)
   @now = ready_at
+}
+
+// Counts and returns what a fault's read fetches after its own slot, if anything.
+fn Restore.read_ahead(edit self, slot: Size, began_at: Nanos) -> Read? {
+  first = slot + 1
+  limit = min(first + @ahead_pages, @layout.page_count())
+  var end = first
+  while end < limit and @memory.is_missing(@layout.page_in[end]) {
+    @untouched_ahead[@layout.page_in[end]] = true
+    end += 1
+  }
+
+  if end == first { return none }
+  @stats.pages_ahead += end - first
+  Read { first, end, began_at, done_at: began_at + @speed.time_to_read((end - slot) * page_size) }
 }
 
 // Lets the background reads go on while the process runs. None begins at `time` itself, because a
@@ -236,7 +270,7 @@ pub fn Restore.finish<E>(edit self, fetch: fn(Size, edit [u8]) fails E) {
 // others that aren't missing, since splitting it would pay the latency twice.
 fn Restore.next_background_read(edit self) -> Read? {
   claim match result {
-    some(read) => began_at(read, @speed) == @idle_since
+    some(read) => read.began_at == @idle_since
     none => @queued_from == @layout.page_in.size
   }
 
@@ -248,7 +282,8 @@ fn Restore.next_background_read(edit self) -> Read? {
   first = @queued_from
   if first == slot_count { return none }
   end = min(first + @background_pages, slot_count)
-  Read { first, end, done_at: @idle_since + @speed.time_to_read((end - first) * page_size) }
+  done_at = @idle_since + @speed.time_to_read((end - first) * page_size)
+  Read { first, end, began_at: @idle_since, done_at }
 }
 
 // Hands the pages of a finished read to the memory, each at its own address.

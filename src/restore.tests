@@ -1,5 +1,5 @@
 import ./helpers { sample_snapshot }
-import ./plain { SmallRead, Step, events_of, model_pages }
+import ./plain { Ahead, SmallRead, Step, events_of, model_pages }
 import ./trace
 
 // A read takes 10 us, and 1 us more for each page.
@@ -8,14 +8,19 @@ const test_speed = Speed { latency: 10us, bytes_per_second: 4_096_000_000 }
 // A finished restore, with the first slot and the length of each read, in order.
 data Replayed { restore: Restore, reads: List<(Int, Int)> }
 
-fn replay(in_batch: [Bool], background_pages: ReadPages, events: [Event]) -> Replayed {
+fn replay(in_batch: [Bool], background_pages: ReadPages, ahead: Size, events: [Event]) -> Replayed {
   snapshot = sample_snapshot(in_batch.size)
   layout = Layout(in_batch)
   stored = layout.page_in.flat_map(page => copy snapshot[Int(page) * page_size..][..page_size])
   var reads = List<(Int, Int)>()
-  var restore = Restore(layout, page_size, test_speed, background_pages, (first, edit into) => {
-    serve(stored, first, edit into, edit reads)
-  })
+  var restore = Restore(
+    layout,
+    page_size,
+    test_speed,
+    background_pages,
+    ahead,
+    (first, edit into) => { serve(stored, first, edit into, edit reads) },
+  )
 
   for event in events {
     restore.apply(event, (first, edit into) => serve(stored, first, edit into, edit reads))
@@ -32,9 +37,10 @@ fn serve(stored: [u8], first: Size, edit into: [u8], edit reads: List<(Int, Int)
 
 // Replays lines against ten pages, of which page 0 is the batch, with background reads of three.
 // The process resumes at 12 us, and a background read takes 13 us.
-fn replay_lines(lines: [Str]) -> Replayed {
+fn replay_lines(lines: [Str], ahead: Size = 0) -> Replayed {
   var parser = trace.Parser(10)
-  replay(List.filled_by(10, page => page == 0), 3, lines.filter_map(line => parser.parse(line)))
+  events = lines.filter_map(line => parser.parse(line))
+  replay(List.filled_by(10, page => page == 0), 3, ahead, events)
 }
 
 test "a page in the batch needs no fault" {
@@ -75,8 +81,25 @@ test "nothing more is read once every page is there or released" {
   expect replay_lines(["0 release 0x1000 0x9000", "99 read 0 0xa000"]).reads == [(0, 1)]
 }
 
+test "a fault doesn't wait for what it reads ahead, but the next fault does" {
+  Replayed { restore, reads } = replay_lines(["0 read 0x4000 1", "1 read 0x9000 1"], ahead: 3)
+  expect reads[..4] == [(0, 1), (4, 1), (5, 3), (9, 1)]
+  expect restore.stats.fault_wait == 11_000 + (2000 + 11_000)
+}
+
+test "reading ahead stops before a page that isn't missing" {
+  lines: List<Str> = ["0 release 0x6000 0x1000", "5 read 0x4000 1"]
+  expect replay_lines(lines, ahead: 9).reads[..4] == [(0, 1), (1, 3), (4, 1), (5, 1)]
+}
+
+test "a page that's read ahead is needed once, and not if it's released first" {
+  lines: List<Str> = ["0 read 0x7000 1", "1 release 0x9000 0x1000", "9 read 0x8000 0x2000"]
+  stats = replay_lines(lines + ["9 write 0x8000 ff"], ahead: 9).restore.stats
+  expect (stats.pages_ahead, stats.needed_ahead, stats.dropped_pages, stats.faults) == (2, 1, 1, 1)
+}
+
 test "reads that are longer than the buffer arrive whole" {
-  restore = replay(List.filled_by(300, page => page % 2 == 1), 140, []).restore
+  restore = replay(List.filled_by(300, page => page % 2 == 1), 140, 0, []).restore
   snapshot = sample_snapshot(300)
   for page in 0..300 {
     expect restore.memory.read(page) == snapshot[page * page_size..][..page_size]
@@ -86,11 +109,12 @@ test "reads that are longer than the buffer arrive whole" {
 test "the process sees what it would if everything had been loaded first" (
   in_batch: [Bool; model_pages],
   background_pages: SmallRead,
+  ahead: Ahead,
   steps: List<Step>,
 ) {
   events = events_of(steps)
   flat = plain.run_flat(events)
-  restore = replay(in_batch, background_pages, events).restore
+  restore = replay(in_batch, background_pages, ahead, events).restore
   expect restore.stats.read_checksum == crc.crc32c(0, flat.seen)
   for page in 0..model_pages {
     expect restore.memory.read(page) == flat.memory[page * page_size..][..page_size]
@@ -100,10 +124,11 @@ test "the process sees what it would if everything had been loaded first" (
 test "the reads and the waits match a plain version" (
   in_batch: [Bool; model_pages],
   background_pages: SmallRead,
+  ahead: Ahead,
   steps: List<Step>,
 ) {
-  expected = plain.run_timed(in_batch, background_pages, steps)
-  Replayed { restore, reads } = replay(in_batch, background_pages, events_of(steps))
+  expected = plain.run_timed(in_batch, background_pages, ahead, steps)
+  Replayed { restore, reads } = replay(in_batch, background_pages, ahead, events_of(steps))
   expect reads == expected.reads
   expect restore.stats.batch_wait == expected.resumed_at * 1000
   expect restore.now == expected.answered_at * 1000
@@ -112,4 +137,6 @@ test "the reads and the waits match a plain version" (
   expect restore.stats.fault_wait == expected.waits.sum() * 1000
   expect restore.stats.longest_fault == (expected.waits.max() else 0) * 1000
   expect restore.stats.dropped_pages == expected.dropped_pages
+  expect restore.stats.pages_ahead == expected.pages_ahead.size
+  expect restore.stats.needed_ahead == expected.needed_ahead(steps)
 }
