@@ -10,15 +10,25 @@ pub spec fn needs(start: [Event], page: Int) -> Bool {
   start.first_where(event => event.touches(page)) is some(first) and first.action is not :release(_)
 }
 
-// Counts, for each page, the starts that needed it from the snapshot.
+// The trace's time of the earliest need of a page in any start, or the latest time if there's none.
+pub spec fn earliest_need(starts: [List<Event>], page: Int) -> Int {
+  latest = starts.last() else return Int.max_value()
+  earlier = earliest_need(starts[..starts.size - 1], page)
+  first = latest.first_where(event => event.touches(page)) else return earlier
+  if first.action is :release(_) { earlier } else { min(earlier, first.micros) }
+}
+
+// Counts, for each page, the starts that needed it from the snapshot, and notes how early.
 pub type Tally {
   pub readonly needed_by: List<u32>,
+  pub readonly earliest_micros: List<Int>,
   last_seen_in: List<u32>,  // The number of the latest start that touched each page, from 1.
   pub readonly starts: u32 = 0,
   pub readonly history: ProofOnly<List<List<Event>>> = proof_only([]),  // Each start's events.
-} where needed_by.size == last_seen_in.size
+} where needed_by.size == last_seen_in.size and needed_by.size == earliest_micros.size
   claim @history.size == @starts
   claim every page, count in @needed_by { count == @history.count(start => needs(start, page)) }
+  claim every page, micros in @earliest_micros { micros == earliest_need(@history, page) }
   claim every page, seen_in in @last_seen_in {
     seen_in <= @starts
       and if @history.last() is some(latest) {
@@ -31,6 +41,7 @@ pub fn Tally.new(page_count: PageCount) -> Tally {
 
   Tally {
     needed_by: List.filled(page_count, u32(0)),
+    earliest_micros: List.filled(page_count, Int.max_value()),
     last_seen_in: List.filled(page_count, u32(0)),
   }
 }
@@ -62,7 +73,10 @@ pub fn Tally.note(edit self, event: Event) {
 
     if @last_seen_in[page] == @starts { continue }
     @last_seen_in[page] = @starts
-    if event.action is not :release(_) { @needed_by[page] += 1 }
+    if event.action is not :release(_) {
+      @needed_by[page] += 1
+      @earliest_micros[page] = min(@earliest_micros[page], event.micros)
+    }
   }
 
   spec earlier = @history[..@starts - 1]

@@ -8,7 +8,7 @@ import server/scenarios {
   run_command, wait, write_file,
 }
 import ./helpers { lettered_snapshot, sample_snapshot }
-import ./plain { Ahead, SmallRead, Step, model_pages }
+import ./plain { Ahead, Room, SmallRead, Step, model_pages }
 
 // Both starts need pages 2 and 5, and only one needs page 0 or page 7.
 const first_start = "0 read 0x2000 8\n10 write 0x5000 ff\n20 read 0 1\n"
@@ -242,7 +242,6 @@ fn lines_of(printed: Str) -> List<Text> {
 fn ms(micros: Int) -> Text { "{micros / 1000}.{(micros % 1000).zero_pad(3)} ms" }
 
 type Start = List<Step> where it.size <= 8
-type Room = Int where 0 <= it <= model_pages
 type FewStarts = Int where 1 <= it <= 3
 
 // `spare` is a part of a page, which every size has to round away.

@@ -9,6 +9,7 @@ pub const model_pages = 12
 pub type ModelPage = Int where 0 <= it < model_pages
 pub type Pause = Int where 0 <= it <= 15
 pub type SmallRead = Int where 1 <= it <= 5
+pub type Room = Int where 0 <= it <= model_pages
 pub type Ahead = Int where 0 <= it <= model_pages
 pub type Verb = read | write | release
 pub type Offset = Int where 0 <= it < page_size
@@ -75,6 +76,34 @@ pub fn choose(needed_by: [Int], room: Size, min_starts: Int) -> List<Int> {
   ranked.retain(page => needed_by[page] >= min_starts)
   ranked.sort_by(page => (-needed_by[page], page))
   ranked.first_items(room).sorted()
+}
+
+// Returns the times at which the starts first need a page, for those that do.
+fn need_times(starts: [List<Step>], page: Int) -> List<Int> {
+  starts.filter_map(steps => {
+    at = try steps.find_where(step => step.page <= page < step.end_page())
+    if steps[at].verb is :release { none } else { steps[..at + 1].sum(step => step.pause) }
+  })
+}
+
+// Returns the warm list, by picking the best page that's left until there's no more room.
+pub fn choose_warm(starts: [List<Step>], in_batch: [Bool], room: Size) -> List<Int> {
+  var warm = List<Int>()
+  while warm.size < room {
+    var best: Int? = none, most_starts = 0, soonest = 0
+    for page in 0..model_pages {
+      if in_batch[page] or warm.has(page) { continue }
+      times = need_times(starts, page)
+      time = times.min() else continue
+      if times.size > most_starts or (times.size == most_starts and time < soonest) {
+        (best, most_starts, soonest) = (page, times.size, time)
+      }
+    }
+
+    warm.push(best else break)
+  }
+
+  warm
 }
 
 // What a process ends up with, and all that it reads, if everything has been loaded first.
