@@ -9,18 +9,31 @@
 //            the pages' checksums (see checksums.stet)
 //
 // An image that begins with "LAZYIMG1" is the same, but has no checksums at its end.
+//
+// An image with a warm list begins with "LAZYWARM". It has the list's pages after the batch's, and
+// these in place of the address table, with their whole size in the header:
+//
+//   LEB128   the size of the address table
+//            the address table
+//            the warm list's table (see warm_table.stet)
 
 import crc
 import io
-import ./address_table { table_of }
+import leb128
+import ./address_table
 import ./checksums
 import ./inputs { check_unchanged }
 import ./layout { Layout, slot_for }
 import ./pages { PageCount, is_same_page, page_size }
+import ./plan { Plan }
+import ./warm_table
 
-pub table Format | magic: Str {
-  unchecked      | "LAZYIMG1"
-  checked        | "LAZYIMG2"
+// The CRC leaves out the magic. So one changed byte mustn't turn a format into another whose images
+// have the same size.
+pub table Format | magic: Str | has_checksums: Bool {
+  unchecked      | "LAZYIMG1" | false
+  checked        | "LAZYIMG2" | true
+  warm           | "LAZYWARM" | true
 }
 
 const checksum_at = 8
@@ -45,7 +58,19 @@ pub data DamagedPage { address: Int }
 
 // Returns the size of all that comes after the last page.
 fn Format.tail_size(self, page_count: PageCount) -> Size {
-  if self is :checked { checksums.encoded_size(page_count) } else { 0 }
+  if @has_checksums { checksums.encoded_size(page_count) } else { 0 }
+}
+
+// The format that `write` uses.
+fn format_for(plan: Plan) -> Format {
+  if plan.warm.is_empty() { :checked } else { :warm }
+}
+
+// All that comes between the header and its padding.
+spec fn tables_of(plan: Plan) -> [u8] {
+  runs = address_table.table_of(plan.in_batch)
+  if plan.warm.is_empty() { return runs }
+  leb128.encoding(runs.size) + runs + warm_table.table_of(plan.warm)
 }
 
 spec fn head_size_for(table_size: Int) -> Int {
@@ -58,47 +83,48 @@ spec fn has_checksum(bytes: [u8], head_size: Int) -> Bool {
     and bytes.load_le32(checksum_at) == crc.crc32c_of(0, bytes[page_count_at..head_size])
 }
 
-// Whether these bytes begin with the header and the table for that batch.
-pub spec fn has_head(bytes: [u8], format: Format, in_batch: [Bool]) -> Bool {
-  runs = table_of(in_batch)
-  has_checksum(bytes, head_size_for(runs.size))
+// Whether these bytes begin with the header and the tables for that plan.
+pub spec fn has_head(bytes: [u8], format: Format, plan: Plan) -> Bool {
+  tables = tables_of(plan)
+  has_checksum(bytes, head_size_for(tables.size))
+    and (format is :warm) == (plan.warm.size > 0)
     and bytes[..checksum_at] == format.magic
-    and bytes.load_le32(page_count_at) == in_batch.size
-    and bytes.load_le64(table_size_at) == runs.size
-    and bytes[table_at..table_at + runs.size] == runs
+    and bytes.load_le32(page_count_at) == plan.page_count()
+    and bytes.load_le64(table_size_at) == tables.size
+    and bytes[table_at..table_at + tables.size] == tables
 }
 
-pub spec fn head_size_of(in_batch: [Bool]) -> Int { head_size_for(table_of(in_batch).size) }
+pub spec fn head_size_of(plan: Plan) -> Int { head_size_for(tables_of(plan).size) }
 
 // Whether the bytes after the last page, which ends at `end`, are what the format calls for.
 spec fn has_tail(bytes: [u8], format: Format, end: Int, page_count: Int) -> Bool {
-  0 <= end <= bytes.size and match format {
-    :unchecked => bytes.size == end
-    :checked =>
+  0 <= end <= bytes.size
+    and if format.has_checksums {
       bytes.size == end + checksums.size_for(page_count) and checksums.is_sealed(bytes[end..])
-  }
+    } else {
+      bytes.size == end
+    }
 }
 
-spec fn pages_end_of(in_batch: [Bool]) -> Int { head_size_of(in_batch) + in_batch.size * page_size }
+spec fn pages_end_of(plan: Plan) -> Int { head_size_of(plan) + plan.page_count() * page_size }
 
-// Whether these bytes have the head, the size and the tail of an image with that batch.
-spec fn is_whole_image(bytes: [u8], format: Format, in_batch: [Bool]) -> Bool {
-  has_head(bytes, format, in_batch)
-    and has_tail(bytes, format, pages_end_of(in_batch), in_batch.size)
+// Whether these bytes have the head, the size and the tail of an image with that plan.
+spec fn is_whole_image(bytes: [u8], format: Format, plan: Plan) -> Bool {
+  has_head(bytes, format, plan) and has_tail(bytes, format, pages_end_of(plan), plan.page_count())
 }
 
-// The pages' checksums, as an image with that batch gives them.
-spec fn checksums_in(bytes: [u8], in_batch: [Bool]) -> [u64] {
-  checksums.listed_in(bytes[min(pages_end_of(in_batch), bytes.size)..], in_batch.size)
+// The pages' checksums, as an image with that plan gives them.
+spec fn checksums_in(bytes: [u8], plan: Plan) -> [u64] {
+  checksums.listed_in(bytes[min(pages_end_of(plan), bytes.size)..], plan.page_count())
 }
 
-// Whether these bytes are the image of a snapshot, with that batch.
-pub spec fn is_image_of(bytes: [u8], format: Format, snapshot: [u8], in_batch: [Bool]) -> Bool {
-  is_whole_image(bytes, format, in_batch)
-    and snapshot.size == in_batch.size * page_size
-    and (format is :unchecked or checksums.are_for(checksums_in(bytes, in_batch), snapshot))
-    and every page in 0..in_batch.size {
-      is_same_page(bytes[head_size_of(in_batch)..], slot_for(in_batch, page), snapshot, page)
+// Whether these bytes are the image of a snapshot, with that plan.
+pub spec fn is_image_of(bytes: [u8], format: Format, snapshot: [u8], plan: Plan) -> Bool {
+  is_whole_image(bytes, format, plan)
+    and snapshot.size == plan.page_count() * page_size
+    and (format is :unchecked or checksums.are_for(checksums_in(bytes, plan), snapshot))
+    and every page in 0..plan.page_count() {
+      is_same_page(bytes[head_size_of(plan)..], slot_for(plan, page), snapshot, page)
     }
 }
 
@@ -109,6 +135,8 @@ spec fn is_intact(bytes: [u8]) -> Bool {
   page_count = bytes.load_le32(page_count_at)
   format = if bytes[..checksum_at] == Format.checked.magic {
     Format.checked
+  } else if bytes[..checksum_at] == Format.warm.magic {
+    Format.warm
   } else {
     Format.unchecked
   }
@@ -136,19 +164,19 @@ pub proof fn damage_shows(bytes: [u8], at: Int, byte: u8) {
   }
 }
 
-// So if `open` accepts a whole image with one byte changed, that leaves its batch and its checksums
+// So if `open` accepts a whole image with one byte changed, that leaves its plan and its checksums
 // as they were. Any damage is in a page, where `read_slots` finds it.
-pub proof fn opens_as_before(bytes: [u8], in_batch: [Bool], at: Int, byte: u8) {
-  require is_whole_image(bytes, :checked, in_batch), 0 <= at < bytes.size
+pub proof fn opens_as_before(bytes: [u8], format: Format, plan: Plan, at: Int, byte: u8) {
+  require format.has_checksums, is_whole_image(bytes, format, plan), 0 <= at < bytes.size
 
   spec changed = bytes.with_item_at(at, byte)
 
   require is_intact(changed)
 
-  claim is_whole_image(changed, :checked, in_batch)
-  claim checksums_in(changed, in_batch) == checksums_in(bytes, in_batch)
+  claim is_whole_image(changed, format, plan)
+  claim checksums_in(changed, plan) == checksums_in(bytes, plan)
 
-  is_in_page = head_size_of(in_batch) <= at < pages_end_of(in_batch)
+  is_in_page = head_size_of(plan) <= at < pages_end_of(plan)
   if byte != bytes[at] and not is_in_page { damage_shows(bytes, at, byte) }
 }
 
@@ -156,12 +184,12 @@ pub proof fn opens_as_before(bytes: [u8], in_batch: [Bool], at: Int, byte: u8) {
 pub fn count_pages(snapshot: io.File) -> PageCount {
   claim never uses files except [files.read]
 
-  // No image, of either format, is taken for a snapshot.
+  // No image, of any format, is taken for a snapshot.
   claim every contents: List<u8> {
-    every in_batch: List<Bool> {
+    every plan: Plan {
       every format: Format {
         if succeeds and io.holds(snapshot.name, contents) {
-          not is_whole_image(contents, format, in_batch)
+          not is_whole_image(contents, format, plan)
         }
       }
     }
@@ -181,34 +209,30 @@ fn is_image(file: io.File) -> Bool {
 }
 
 // Passes the image to `add`, a piece at a time. The result is all of those pieces, for proofs.
-pub fn write(
-  snapshot: io.File,
-  in_batch: [Bool],
-  add: fn([u8]) fails io.Error,
-) -> ProofOnly<List<u8>> {
+pub fn write(snapshot: io.File, plan: Plan, add: fn([u8]) fails io.Error) -> ProofOnly<List<u8>> {
   claim never uses files except [files.read, add]
   claim every contents: List<u8> {
     if succeeds and io.holds(snapshot.name, contents) {
-      is_image_of(result, :checked, contents, in_batch)
+      is_image_of(result, format_for(plan), contents, plan)
     }
   }
 
   // The pages were counted before the traces were read, which may have been a while ago.
-  if snapshot.size() != in_batch.size * page_size { fail snapshot.error(:changed) }
+  if snapshot.size() != plan.page_count() * page_size { fail snapshot.error(:changed) }
   var written: ProofOnly<List<u8>> = proof_only([])
-  put(encode_head(in_batch), edit written, add)
+  put(encode_head(plan), edit written, add)
   spec head = written
-  layout = Layout(in_batch)
+  layout = Layout(plan)
   var buffer = List.filled(copy_buffer_pages * page_size, u8(0))
-  var by_page = List.filled(in_batch.size, u64(0))
+  var by_page = List.filled(plan.page_count(), u64(0))
   var first = 0
   while first < layout.page_count() {
-    invariant 0 <= first <= in_batch.size and buffer.size == copy_buffer_pages * page_size
-    invariant by_page.size == in_batch.size
+    invariant 0 <= first <= plan.page_count() and buffer.size == copy_buffer_pages * page_size
+    invariant by_page.size == plan.page_count()
     invariant written.size == head.size + first * page_size and written[..head.size] == head
     invariant every contents: List<u8> {
       if io.holds(snapshot.name, contents) {
-        contents.size == in_batch.size * page_size and every slot in 0..first {
+        contents.size == plan.page_count() * page_size and every slot in 0..first {
           is_same_page(written[head.size..], slot, contents, layout.page_in[slot])
             and checksums.is_for_page(by_page[layout.page_in[slot]], contents, layout.page_in[slot])
         }
@@ -278,17 +302,52 @@ fn gather(snapshot: io.File, layout: Layout, first: Size, edit into: [u8]) {
 }
 
 // Returns all that comes before the first page.
-fn encode_head(in_batch: [Bool]) -> List<u8> {
-  claim has_head(result, :checked, in_batch) and result.size == head_size_of(in_batch)
+fn encode_head(plan: Plan) -> List<u8> {
+  claim has_head(result, format_for(plan), plan) and result.size == head_size_of(plan)
 
-  runs = address_table.encode(in_batch)
-  var head = List.filled((table_at + runs.size).round_up(page_size), u8(0))
-  head[..checksum_at].copy_from(Format.checked.magic)
-  head.store_le32(page_count_at, u32(in_batch.size))
-  head.store_le64(table_size_at, u64(runs.size))
-  head[table_at..table_at + runs.size].copy_from(runs)
+  tables = encode_tables(plan)
+  var head = List.filled((table_at + tables.size).round_up(page_size), u8(0))
+  head[..checksum_at].copy_from(format_for(plan).magic)
+  head.store_le32(page_count_at, u32(plan.page_count()))
+  head.store_le64(table_size_at, u64(tables.size))
+  head[table_at..table_at + tables.size].copy_from(tables)
   head.store_le32(checksum_at, crc.crc32c(0, head[page_count_at..]))
   head
+}
+
+fn encode_tables(plan: Plan) -> List<u8> {
+  claim result == tables_of(plan)
+
+  runs = address_table.encode(plan.in_batch)
+  if plan.warm.is_empty() { return runs }
+  var tables = List<u8>()
+  leb128.put(edit tables, u64(runs.size))
+  tables + runs + warm_table.encode(plan.warm)
+}
+
+// Returns none if they're damaged.
+fn decode_tables(tables: [u8], format: Format, page_count: PageCount) -> Plan? {
+  claim never panics
+  claim if result is some(plan) { plan.page_count() == page_count }
+
+  // Decoding undoes encoding.
+  claim every plan: Plan {
+    if plan.page_count() == page_count
+        and (format is :warm) == (plan.warm.size > 0)
+        and tables == tables_of(plan) {
+      result == plan
+    }
+  }
+
+  if format is not :warm {
+    return Plan.checked(try address_table.decode(tables, page_count), [])
+  }
+
+  var at = 0
+  size = try Size.of(try leb128.read(tables, edit at))
+  if size > tables.size - at { return none }
+  in_batch = try address_table.decode(tables[at..at + size], page_count)
+  Plan.checked(in_batch, try warm_table.decode(tables[at + size..], page_count))
 }
 
 pub type Image {
@@ -304,18 +363,18 @@ spec fn has_failed_read() -> Bool {
   io.File.stat failed or io.File.size failed or io.File.read_exact failed
 }
 
-// Reads and checks the header, the table and the checksums, but none of the pages. The checksums
+// Reads and checks the header, the tables and the checksums, but none of the pages. The checksums
 // are kept, so a file that's rewritten later can't vouch for its own pages.
 pub fn open(take file: io.File) -> Image {
   claim never uses files except [files.read]
 
-  // A whole image of any size opens, with the batch and the checksums that it was packed with.
+  // A whole image of any size opens, with the plan and the checksums that it was packed with.
   claim every contents: List<u8> {
-    every in_batch: List<Bool> {
+    every plan: Plan {
       every format: Format {
-        if io.holds(file.name, contents) and is_whole_image(contents, format, in_batch) {
+        if io.holds(file.name, contents) and is_whole_image(contents, format, plan) {
           (fails io.Error and has_failed_read())
-            or (succeeds and result.is_opened_from(contents, format, in_batch))
+            or (succeeds and result.is_opened_from(contents, format, plan))
         }
       }
     }
@@ -334,11 +393,11 @@ pub fn open(take file: io.File) -> Image {
     fail problem
   }
 
-  Image { file, opened_as, head_size: head.size, layout: Layout(head.in_batch), checksums: by_page }
+  Image { file, opened_as, head_size: head.size, layout: Layout(head.plan), checksums: by_page }
 }
 
 // `size` is that of all that comes before the first page.
-data Head { format: Format, size: Size, in_batch: List<Bool> }
+data Head { format: Format, size: Size, plan: Plan }
 
 fn read_head(file: io.File) -> Head {
   header = file.read_exact(0, table_at) else fail Problem.not_an_image
@@ -358,23 +417,23 @@ fn read_head(file: io.File) -> Head {
     fail Problem.damaged_table
   }
 
-  runs = head[table_at..table_at + table_size]
-  in_batch = address_table.decode(runs, page_count) else fail Problem.damaged_table
-  Head { format, size: head_size, in_batch }
+  tables = head[table_at..table_at + table_size]
+  plan = decode_tables(tables, format, page_count) else fail Problem.damaged_table
+  Head { format, size: head_size, plan }
 }
 
 fn read_checksums(file: io.File, head: Head) -> List<u64>? {
-  if head.format is :unchecked { return none }
-  page_count = head.in_batch.size
+  if not head.format.has_checksums { return none }
+  page_count = head.plan.page_count()
   at = head.size + page_count * page_size
   encoded = file.read_exact(at, checksums.encoded_size(page_count)) else fail file.error(:changed)
   some(checksums.decode(encoded, page_count) else fail Problem.damaged_table)
 }
 
 // Whether this has the layout and the checksums of a whole image.
-spec fn Image.is_opened_from(self, contents: [u8], format: Format, in_batch: [Bool]) -> Bool {
-  @layout.is_for(in_batch) and @head_size == head_size_of(in_batch) and match @checksums {
-    some(by_page) => format is :checked and by_page == checksums_in(contents, in_batch)
+spec fn Image.is_opened_from(self, contents: [u8], format: Format, plan: Plan) -> Bool {
+  @layout.is_for(plan) and @head_size == head_size_of(plan) and match @checksums {
+    some(by_page) => format.has_checksums and by_page == checksums_in(contents, plan)
     none => format is :unchecked
   }
 }
@@ -391,15 +450,9 @@ pub spec fn Image.stores(self, contents: [u8], snapshot: [u8]) -> Bool {
 }
 
 // An image that `write` made, and that `open` has read the head of, leads back to the snapshot.
-pub proof fn reads_back(
-  image: Image,
-  contents: [u8],
-  format: Format,
-  snapshot: [u8],
-  in_batch: [Bool],
-) {
-  require is_image_of(contents, format, snapshot, in_batch)
-  require image.is_opened_from(contents, format, in_batch)
+pub proof fn reads_back(image: Image, contents: [u8], format: Format, snapshot: [u8], plan: Plan) {
+  require is_image_of(contents, format, snapshot, plan)
+  require image.is_opened_from(contents, format, plan)
   claim image.stores(contents, snapshot)
 }
 

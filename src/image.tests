@@ -1,5 +1,5 @@
 import system { FakeDisk }
-import ./helpers { sample_snapshot }
+import ./helpers { plan_from, plan_of, sample_snapshot }
 
 with Fs, Disk, FileInfo, FileControl = FakeDisk.new()
 
@@ -8,15 +8,17 @@ fn file_of(contents: [u8]) -> io.File {
   io.open("file")
 }
 
-fn packed(in_batch: [Bool]) -> List<u8> {
+fn packed(in_batch: [Bool], warm: [u32] = []) -> List<u8> {
   var bytes = List<u8>()
-  _ = write(file_of(sample_snapshot(in_batch.size)), in_batch, piece => bytes.extend(piece))
+  plan = plan_of(in_batch, warm)
+  _ = write(file_of(sample_snapshot(in_batch.size)), plan, piece => bytes.extend(piece))
   bytes
 }
 
-fn expect_round_trip(in_batch: [Bool]) {
+fn expect_round_trip(in_batch: [Bool], warm: [u32] = []) {
   snapshot = sample_snapshot(in_batch.size)
-  image = open(file_of(packed(in_batch)))
+  image = open(file_of(packed(in_batch, warm)))
+  expect image.layout.page_in[image.layout.batch_size..][..warm.size] == warm
   expect image.layout.batch_size == in_batch.count(is_chosen => is_chosen)
   var bytes = [u8(0); page_size]
   for page, slot in image.layout.slot_of {
@@ -34,7 +36,19 @@ test "the format, worked by hand" {
   expect bytes[16384..] == checksums.encode(snapshot.chunks(4096).map(page => crc.crc64(0, page)))
 }
 
-test "every page is found again" (in_batch: List<Bool>) { expect_round_trip(in_batch) }
+test "the format with a warm list, worked by hand" {
+  snapshot = sample_snapshot(4)
+  bytes = packed([false, true, false, false], [3, 2])
+  expect bytes[..8] == "LAZYWARM"
+  expect bytes[12..30] == [4, 0, 0, 0, 5, 0, 0, 0, 0, 0, 0, 0, 2, 1, 1, 3, 0x7f, 0]
+  expect bytes[4096..20480] == [1, 3, 2, 0].flat_map(page => copy snapshot[page * 4096..][..4096])
+  expect bytes[20480..] == checksums.encode(snapshot.chunks(4096).map(page => crc.crc64(0, page)))
+}
+
+test "every page is found again" (in_batch: List<Bool>, picks: List<u8>) {
+  expect_round_trip(in_batch)
+  expect_round_trip(in_batch, plan_from(in_batch, picks).warm)
+}
 
 test "runs may cross the edges of the copy buffer" {
   expect_round_trip(List.filled_by(600, page => page % 300 < 200))
@@ -51,7 +65,7 @@ test "a flipped bit in the header, the table or the padding is noticed" {
 }
 
 test "damage is noticed all through a table that's longer than a page" {
-  var bytes = encode_head(List.filled_by(4100, page => page % 2 == 0))
+  var bytes = encode_head(plan_of(List.filled_by(4100, page => page % 2 == 0)))
   bytes.grow_by(4100 * page_size, 0)
   bytes.extend(checksums.encode(List.filled(4100, u64(0))))
   expect open(file_of(bytes)).head_size == 2 * page_size
@@ -69,6 +83,17 @@ test "neither format is taken for the other" {
   expect open(file_of(bytes)).checksums is none
   bytes[7] = '2'
   expect open(file_of(bytes)) fails Problem.wrong_size
+}
+
+// One value of a byte could turn a magic into another format's, so this tries them all.
+test "any change to a byte of the header or of either table is noticed" {
+  good = packed([false, true, false, false], each([], [3, 0]))
+  at = each(0..33)
+  for bits in 1..256 {
+    var bad = copy good
+    bad[at] ^= u8(bits)
+    expect open(file_of(bad)) fails Problem(_)
+  }
 }
 
 test "another image's page is refused even if its checksum comes with it" {
@@ -91,6 +116,21 @@ test "an impossible table is refused even if its checksum is right" {
   bytes[table_at + 1] = 2
   bytes.store_le32(checksum_at, crc.crc32c(0, bytes[page_count_at..page_size]))
   expect open(file_of(bytes)) fails Problem.damaged_table
+}
+
+// The list's second run is page 3 alone. It becomes the first run's page, the batch's, one past the
+// end, or a run down into the first or up past the end. Or the batch's table swallows too much.
+test "an impossible list is refused even if its checksum is right" {
+  var bytes = packed([true, false, false, false, false], [1, 3])
+  expect bytes[table_at..table_at + 7] == [2, 0, 1, 1, 0, 3, 0]
+  (at, byte) = each((5, 1), (5, 0), (5, 5), (6, 0x7e), (6, 2), (0, 7))
+  bytes[table_at + at] = u8(byte)
+  bytes.store_le32(checksum_at, crc.crc32c(0, bytes[page_count_at..page_size]))
+  expect open(file_of(bytes)) fails Problem.damaged_table
+}
+
+test "an image with a warm list isn't a snapshot" {
+  expect count_pages(file_of(packed([false, false], [1]))) fails Problem.already_packed
 }
 
 test "a snapshot has whole pages" {

@@ -1,7 +1,9 @@
 // Where each page lies in an image. A slot is a page's position there: the opening batch has the
-// first slots and the other pages have the rest, and both parts are in address order.
+// first slots, the warm list has the next, and the other pages have the rest. The list keeps its
+// own order, and the other two parts are in address order.
 
 import ./pages { PageCount, is_same_page, page_size }
+import ./plan { Plan }
 
 pub type Layout {
   pub readonly batch_size: Size,
@@ -13,19 +15,27 @@ pub type Layout {
   // Every slot holds a page, so no slot is another's copy.
   claim every slot, page in @page_in { page < @slot_of.size and @slot_of[page] == slot }
 
-// A page's slot comes after those of the lower pages in its own part of the image.
-pub spec fn slot_for(in_batch: [Bool], page: Int) -> Int {
-  require 0 <= page < in_batch.size
-
-  chosen_below = in_batch[..page].count(is_chosen => is_chosen)
-  batch_size = in_batch.count(is_chosen => is_chosen)
-  if in_batch[page] { chosen_below } else { batch_size + page - chosen_below }
+// For each page, whether it's in the batch or the list.
+spec fn early_pages(plan: Plan) -> [Bool] {
+  range_list(0, plan.page_count()).map(page => {
+    plan.in_batch[page] or plan.warm.any(listed => listed == page)
+  })
 }
 
-// Whether this is the layout of an image with that batch.
-pub spec fn Layout.is_for(self, in_batch: [Bool]) -> Bool {
-  @slot_of.size == in_batch.size and every page, slot in @slot_of {
-    slot == slot_for(in_batch, page) and (slot < @batch_size) == in_batch[page]
+// A page's slot comes after those of the pages before it in its own part of the image.
+pub spec fn slot_for(plan: Plan, page: Int) -> Int {
+  require 0 <= page < plan.page_count()
+
+  if plan.in_batch[page] { return plan.in_batch[..page].count(is_chosen => is_chosen) }
+  batch_size = plan.in_batch.count(is_chosen => is_chosen)
+  if plan.warm.find_where(listed => listed == page) is some(rank) { return batch_size + rank }
+  batch_size + plan.warm.size + early_pages(plan)[..page].count(is_early => not is_early)
+}
+
+// Whether this is the layout of an image with that plan.
+pub spec fn Layout.is_for(self, plan: Plan) -> Bool {
+  @slot_of.size == plan.page_count() and every page, slot in @slot_of {
+    slot == slot_for(plan, page) and (slot < @batch_size) == plan.in_batch[page]
   }
 }
 
@@ -36,35 +46,30 @@ pub spec fn Layout.has_pages_of(self, snapshot: [u8], first: Size, bytes: [u8]) 
   }
 }
 
-pub fn Layout.new(in_batch: [Bool]) -> Layout {
-  require in_batch.size < 1 << 32
-  claim result.is_for(in_batch)
+pub fn Layout.new(plan: Plan) -> Layout {
+  require plan.page_count() < 1 << 32
+  claim result.is_for(plan)
 
-  batch_size = in_batch.count(is_chosen => is_chosen)
-  var page_in = List.filled(in_batch.size, u32(0)), slot_of = List<u32>()
-  var chosen = 0, others = 0
-  for page, is_chosen in in_batch {
-    invariant slot_of.size == page and page_in.size == in_batch.size
-    invariant chosen == in_batch[..page].count(is_in => is_in) and others == page - chosen
-    invariant every done, at in slot_of {
-      (if in_batch[done] { at < chosen } else { batch_size <= at < batch_size + others })
-        and page_in[at] == done
-        and at == slot_for(in_batch, done)
-    }
+  var is_early = copy plan.in_batch
+  for page in plan.warm { is_early[page] = true }
 
-    invariant every at, done in page_in {
-      if at < chosen or batch_size <= at < batch_size + others {
-        done < page and slot_of[done] == at
-      }
-    }
+  var page_in = List<u32>()
+  page_in.reserve(plan.page_count())
+  push_pages(plan.in_batch, true, edit page_in)
+  batch_size = page_in.size
+  page_in.extend(plan.warm)
+  push_pages(is_early, false, edit page_in)
 
-    slot = if is_chosen { chosen } else { batch_size + others }
-    if is_chosen { chosen += 1 } else { others += 1 }
-    page_in[slot] = u32(page)
-    slot_of.push(u32(slot))
-  }
-
+  var slot_of = List.filled(plan.page_count(), u32(0))
+  for slot, page in page_in { slot_of[page] = u32(slot) }
   Layout { batch_size, page_in, slot_of }
+}
+
+// Adds the pages that have this mark, in address order.
+fn push_pages(marks: [Bool], wanted: Bool, edit pages: List<u32>) {
+  for page, mark in marks {
+    if mark == wanted { pages.push(u32(page)) }
+  }
 }
 
 pub fn Layout.page_count(self) -> PageCount { @page_in.size }

@@ -9,6 +9,7 @@ import ./image
 import ./inputs { check_unchanged, each_line }
 import ./memory { Memory }
 import ./pages { PageCount, page_size }
+import ./plan { Plan }
 import ./report
 import ./restore { Restore }
 import ./storage { Speed }
@@ -57,10 +58,12 @@ type OutputIsInput {}
 
 fn pack(snapshot_file: cli.File, traces: [cli.File], options: PackOptions) -> Text {
   // The batch that's written is the best for these traces and options.
-  claim before image.write(_, in_batch, _) {
+  claim before image.write(_, plan, _) {
     any learn(files, _) returned tally {
       files == traces
-        and batch.is_best_batch(in_batch, tally.history, options.budget.bytes, options.min_starts)
+        and batch.is_best_batch(
+          plan.in_batch, tally.history, options.budget.bytes, options.min_starts,
+        )
     }
   }
 
@@ -80,11 +83,12 @@ fn pack(snapshot_file: cli.File, traces: [cli.File], options: PackOptions) -> Te
 
   tally = learn(traces, page_count)
   in_batch = tally.best_batch(options.budget.bytes, options.min_starts)
+  plan = Plan.checked(in_batch, []) else panic("an empty list suits any batch")
   io.save_with(options.out.path(), add => {
-    _ = snapshot.fail_if_changed(() => image.write(snapshot, in_batch, add))
+    _ = snapshot.fail_if_changed(() => image.write(snapshot, plan, add))
   })
 
-  report.of_pack(tally, in_batch)
+  report.of_pack(tally, plan.in_batch)
 }
 
 fn learn(traces: [cli.File], page_count: PageCount) -> Tally {

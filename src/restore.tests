@@ -1,4 +1,4 @@
-import ./helpers { sample_snapshot }
+import ./helpers { plan_of, sample_snapshot }
 import ./plain { Ahead, SmallRead, Step, events_of, model_pages }
 import ./trace
 
@@ -10,7 +10,7 @@ data Replayed { restore: Restore, reads: List<(Int, Int)> }
 
 fn replay(in_batch: [Bool], background_pages: ReadPages, ahead: Size, events: [Event]) -> Replayed {
   snapshot = sample_snapshot(in_batch.size)
-  layout = Layout(in_batch)
+  layout = Layout(plan_of(in_batch))
   stored = layout.page_in.flat_map(page => copy snapshot[Int(page) * page_size..][..page_size])
   var reads = List<(Int, Int)>()
   var restore = Restore(
