@@ -14,6 +14,7 @@ import ./report
 import ./restore { Restore }
 import ./storage { Speed }
 import ./trace { Event }
+import ./warm_list
 
 // Starts a saved process before its memory has loaded.
 type Command =
@@ -28,6 +29,7 @@ data PackOptions {
   out: cli.File,                                    // where to write the image
   budget: ByteSize = ByteSize { bytes: 16 << 20 },  // the most memory to put in the opening batch
   min_starts: MinStarts = 1,                        // leave out pages that fewer starts needed
+  warm: ByteSize = ByteSize { bytes: 0 },           // the most memory to put in the warm list
 }
 
 data RestoreOptions {
@@ -43,7 +45,10 @@ type Bandwidth = ByteSize where it.bytes > 0, "can't be zero"
 type ReadSize = ByteSize where it.bytes >= page_size, "has to be at least a page, which is 4K"
 
 Command is cli.Cli
-PackOptions is cli.Cli { out as "-o --out IMAGE", budget as "--budget SIZE" }
+
+PackOptions is cli.Cli {
+  out as "-o --out IMAGE", budget as "--budget SIZE", warm as "--warm SIZE"
+}
 
 RestoreOptions is cli.Cli {
   out as "-o --out MEMORY",
@@ -67,6 +72,14 @@ fn pack(snapshot_file: cli.File, traces: [cli.File], options: PackOptions) -> Te
     }
   }
 
+  // So is the warm list.
+  claim before image.write(_, plan, _) {
+    any learn(files, _) returned tally {
+      files == traces
+        and warm_list.is_best(plan.warm, plan.in_batch, tally.history, options.warm.bytes)
+    }
+  }
+
   claim if succeeds { image.write returned _ }
 
   // Only a file that has been accepted as a snapshot is packed.
@@ -83,12 +96,13 @@ fn pack(snapshot_file: cli.File, traces: [cli.File], options: PackOptions) -> Te
 
   tally = learn(traces, page_count)
   in_batch = tally.best_batch(options.budget.bytes, options.min_starts)
-  plan = Plan.checked(in_batch, []) else panic("an empty list suits any batch")
+  warm = warm_list.choose(tally, in_batch, options.warm.bytes)
+  plan = Plan.checked(in_batch, warm) else panic("the list has each page once, and not the batch's")
   io.save_with(options.out.path(), add => {
     _ = snapshot.fail_if_changed(() => image.write(snapshot, plan, add))
   })
 
-  report.of_pack(tally, plan.in_batch)
+  report.of_pack(tally, plan)
 }
 
 fn learn(traces: [cli.File], page_count: PageCount) -> Tally {

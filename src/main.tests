@@ -7,7 +7,7 @@ import server/scenarios {
   CommandResult, check_all_or_nothing, check_concurrent, main_host, read_file, read_file_bytes,
   run_command, wait, write_file,
 }
-import ./helpers { lettered_snapshot, sample_snapshot }
+import ./helpers { lettered_snapshot, plan_from, sample_snapshot }
 import ./plain { Ahead, Room, SmallRead, Step, model_pages }
 
 // Both starts need pages 2 and 5, and only one needs page 0 or page 7.
@@ -82,7 +82,7 @@ test "pack refuses bad input, and writes nothing" with scenarios {
     expect run_command("pack snap a -o {each("./snap", "a")}")
       == refusal(2, "--out is one of the inputs")
     expect run_command(
-      "pack snap -o image {each("", "a --budget lots", "a --min-starts 0")}"
+      "pack snap -o image {each("", "a --budget lots", "a --min-starts 0", "a --warm lots")}"
     ).exit_code == 2
     expect read_file_bytes("image") is none
   })
@@ -195,9 +195,156 @@ fn with_three_starts(scene: fn()) {
   scenarios.run(main, autostart: false, files: files, scene)
 }
 
+const report_without_list = """
+  snapshot       12 pages (48 KiB)
+  needed         6 pages (24 KiB), over 3 starts
+  opening batch  1 page (4 KiB), with a table of 2 B
+  coverage       27.2% of what those starts needed
+
+  """
+
+fn pack_warm_image() {
+  expect run_command("pack snap a b c --budget 4K --warm 16K --out image") == CommandResult {
+    stdout: "{report_without_list}warm list      4 pages (16 KiB), which brings that to 90.9%\n",
+  }
+}
+
+test "the warm list follows the batch in ranked order, and its image isn't a snapshot"
+    with scenarios {
+  with_three_starts(() => {
+    pack_warm_image()
+    expect read_file_bytes("image") is some(bytes)
+      and bytes[4096..13 * 4096] == lettered_snapshot("cjfglabdehik")
+    expect run_command("pack image a -o again")
+      == refusal(1, "image: this is an image made by `pack`, and not a snapshot")
+  })
+}
+
+test "--min-starts doesn't limit the warm list" with scenarios {
+  with_three_starts(() => {
+    expect run_command("pack snap a b c --min-starts 3 --warm 1M --out wide") == CommandResult {
+      stdout: "{report_without_list}warm list      5 pages (20 KiB), which brings that to 100.0%\n",
+    }
+  })
+}
+
+test "an empty warm list gives the report and the image of no --warm" with scenarios {
+  with_three_starts(() => {
+    expect run_command("pack snap a b c --budget 4K --warm 4095 --out image")
+      == CommandResult { stdout: report_without_list }
+    (budget, warm) = each(("4K", "4095"), ("1M", "1M"))
+    expect run_command("pack snap a b c --budget {budget} --warm {warm} --out one")
+      == run_command("pack snap a b c --budget {budget} --out other")
+    expect read_file_bytes("one") == read_file_bytes("other")
+  })
+}
+
+test "a slow start finds the warm list's pages there" with scenarios {
+  with_three_starts(() => {
+    pack_warm_image()
+    write_file(
+      "new",
+      """
+        0 read 0x2000 8
+        1100 read 0x9000 8
+        2200 read 0x5000 8
+        3300 read 0x6000 8
+        4400 read 0xb000 8
+        """,
+    )
+
+    options = "--bandwidth 4096000 --read-size 4K"
+    expect run_command("restore image new {options}") == CommandResult {
+      stdout: """
+                           load first       lazy
+        wait to resume      12.100 ms   2.100 ms
+        wait on faults       0.000 ms   0.000 ms
+        total wait          12.100 ms   2.100 ms
+        first answer at     16.500 ms   6.500 ms
+        last read ends at   12.100 ms  14.200 ms
+
+        The lazy restore saved 10.000 ms, or 82.6% of the wait.
+        faults: 0, and the longest took 0.000 ms
+        late pages dropped: 0
+        checksum of the bytes that the process read: b5079dfe
+
+        """,
+    }
+  })
+}
+
+test "a fault reads ahead through the warm list" with scenarios {
+  with_three_starts(() => {
+    pack_warm_image()
+    write_file(
+      "new",
+      """
+        0 read 0x9000 8
+        500 release 0x6000 4096
+        600 write 0x5000 5a5a
+        700 read 0x5ffc 8
+        5000 read 0x5000 4
+        """,
+    )
+
+    options = "--bandwidth 4096000 --read-size 8K --read-ahead 8K"
+    expect run_command("restore image new {options}") == CommandResult {
+      stdout: """
+                           load first       lazy
+        wait to resume      12.100 ms   2.100 ms
+        wait on faults       0.000 ms   2.500 ms
+        total wait          12.100 ms   4.600 ms
+        first answer at     17.100 ms   9.600 ms
+        last read ends at   12.100 ms  13.600 ms
+
+        The lazy restore saved 7.500 ms, or 61.9% of the wait.
+        faults: 2, and the longest took 1.400 ms
+        pages read ahead: 2, and the start needed 1
+        late pages dropped: 1
+        checksum of the bytes that the process read: 53b44304
+
+        """,
+    }
+  })
+}
+
+test "reading ahead stops at a released page and at the image's end" with scenarios {
+  with_three_starts(() => {
+    pack_warm_image()
+    write_file(
+      "new",
+      """
+        0 release 0x4000 4096
+        0 read 0x1000 8
+        0 read 0x8000 8
+        0 read 0xa000 8
+        """,
+    )
+
+    options = "--bandwidth 4096000 --read-size 8K --read-ahead 1024K"
+    expect run_command("restore image new {options}") == CommandResult {
+      stdout: """
+                           load first       lazy
+        wait to resume      12.100 ms   2.100 ms
+        wait on faults       0.000 ms   4.200 ms
+        total wait          12.100 ms   6.300 ms
+        first answer at     12.100 ms   6.300 ms
+        last read ends at   12.100 ms  14.700 ms
+
+        The lazy restore saved 5.800 ms, or 47.9% of the wait.
+        faults: 3, and the longest took 2.100 ms
+        pages read ahead: 2, and the start needed 1
+        late pages dropped: 2
+        checksum of the bytes that the process read: 828b2ddd
+
+        """,
+    }
+  })
+}
+
 test "one event can wait for the pages that its own fault read ahead" with scenarios {
   with_three_starts(() => {
-    expect run_command("pack snap a b c --budget 4K --out image").exit_code == 0
+    expect run_command("pack snap a b c --budget 4K --warm 4095 --out image").exit_code == 0
     write_file("span", "0 read 0x5000 16384\n")
     options = "--bandwidth 4096000 --read-size 8K --read-ahead 9K"
     expect run_command("restore image span {options}") == CommandResult {
@@ -250,15 +397,18 @@ test "both commands match plain versions, from the traces to the report" (
   steps: Start,
   room: Room,
   min_starts: FewStarts,
+  warm_room: Room,
   background_pages: SmallRead,
   ahead: Ahead,
   spare: plain.Offset,
 ) with scenarios {
-  needed_by = plain.count_needs(earlier.map(start => copy start[..]))
+  starts = earlier.map(start => copy start[..])
+  needed_by = plain.count_needs(starts)
   chosen = plain.choose(needed_by, room, min_starts)
   in_batch = List.filled_by(model_pages, page => chosen.has(page))
-  order = chosen + List.filled_by(model_pages, page => page).filter(page => not in_batch[page])
-  times = plain.run_timed(in_batch, background_pages, ahead, steps)
+  warm = plain.choose_warm(starts, in_batch, warm_room)
+  order = plain.stored_order(in_batch, warm)
+  times = plain.run_timed(in_batch, warm, background_pages, ahead, steps)
   flat = plain.run_flat(plain.events_of(steps))
 
   scenarios.run(main, autostart: false, () => {
@@ -266,9 +416,18 @@ test "both commands match plain versions, from the traces to the report" (
     write_file("snap", snapshot)
     for i, start in earlier { write_file("t{i}", plain.trace_of(start)) }
     limits = "--budget {room * 4096 + spare} --min-starts {min_starts}"
-    packed = run_command("pack snap t0 t1 t2 -o image {limits}").stdout
-    expect packed.contains("needed         {needed_by.count(starts => starts > 0)} page")
+    packed =
+      run_command("pack snap t0 t1 t2 -o image {limits} --warm {warm_room * 4096 + spare}").stdout
+    expect packed.contains("needed         {needed_by.count(count => count > 0)} page")
     expect packed.contains("opening batch  {chosen.size} page")
+    if warm.is_empty() {
+      expect not packed.contains("warm list")
+    } else {
+      tenths = (chosen + warm).sum(page => needed_by[page]) * 1000 / needed_by.sum()
+      expect packed.contains("warm list      {warm.size} page")
+      expect packed.ends_with("which brings that to {tenths / 10}.{tenths % 10}%\n")
+    }
+
     expect read_file_bytes("image") is some(bytes)
       and bytes.size == (model_pages + 2) * 4096
       and bytes[4096..(model_pages + 1) * 4096]
@@ -313,6 +472,20 @@ test "a table that's longer than a page takes longer to read" with scenarios {
   })
 }
 
+// The batch's table takes 2,050 bytes and the list's over 3,000, so only together do they need a
+// second page. The batch has 1,025 pages, and the list's aren't waited for.
+test "the list's table is padded with the batch's, and counts toward the wait" with scenarios {
+  with_tool(() => {
+    write_file("wide", List.filled(4100 * 4096, u8(0)))
+    write_file("even", List.filled_by(2050, i => "0 read {i * 8192} 1\n").join(""))
+    (warm, resumes_at) = each(("4K", 1027), ("4100K", 1028))
+    expect run_command("pack wide even -o image --budget 4100K --warm {warm}").stdout
+      .contains("with a table of 2 KiB")
+    expect lines_of(run_command("restore image even {slow_storage}").stdout)[1]
+      == "wait to resume 4101.000 ms {resumes_at}.000 ms"
+  })
+}
+
 // At 100 us and 500 MiB a second, a header and 4,096 pages take 32,107.8 us. The other 65 pages
 // take three reads of up to 32, which come to 807.8 us.
 test "the defaults are the README's" with scenarios {
@@ -348,7 +521,8 @@ test "an empty snapshot and an empty trace" with scenarios {
 
 test "the most extreme options and times don't overflow" with scenarios {
   with_tool(() => {
-    expect run_command("pack snap a -o image --budget {each("0", "8191P")}").exit_code == 0
+    sizes = "--budget {each("0", "8191P")} --warm {each("0", "8191P")}"
+    expect run_command("pack snap a -o image {sizes}").exit_code == 0
     write_file("late", "0 read 0 1\n9223372036854775807 read 0 0x8000")
     options = "--latency 300000000h --bandwidth {each("1", "8191P")} --read-size 8191P"
     read_ahead = "--read-ahead {each("0", "8191P")}"
@@ -571,13 +745,21 @@ test "an image that's replaced as by cp -p never gives a mixed memory" with scen
   })
 }
 
-// Packs a snapshot of the model's size into a file called image, with the given batch.
-fn pack_model(snapshot: [u8], in_batch: [Bool]) -> List<u8> {
+// Packs a snapshot of the model's size into a file called image, with the given batch and list.
+fn pack_model(snapshot: [u8], in_batch: [Bool], warm: [Int]) -> List<u8> {
   write_file("snap", snapshot)
   needed = List.filled_by(model_pages, page => page).filter(page => in_batch[page])
   write_file("earlier", needed.map(page => "0 read {page * 4096} 1\n").join(""))
-  expect run_command("pack snap earlier -o image").exit_code == 0
+  write_file("rare", List.filled_by(warm.size, i => "{i} read {warm[i] * 4096} 1\n").join(""))
+  command = "pack snap earlier earlier rare --min-starts 2 --warm 1M -o image"
+  expect run_command(command).exit_code == 0
   read_file_bytes("image") else panic("it was just packed")
+}
+
+type Picks = List<u8> where it.size <= 6
+
+fn warm_from(in_batch: [Bool], picks: [u8]) -> List<Int> {
+  plan_from(in_batch, picks).warm.map(page => Int(page))
 }
 
 // Replays a start against these bytes on the model's storage, and returns what's in --out too.
@@ -604,19 +786,20 @@ fn stored_page(image: [u8], slot: Size) -> [u8] { image[(1 + slot) * 4096..][..4
 
 test "the first bad page that's read is named, and one that's never read does no harm" (
   in_batch: [Bool; model_pages],
+  picks: Picks,
   steps: Start,
   read_pages: SmallRead,
   ahead: Ahead,
   harms: Harms,
 ) with scenarios {
-  pages = List.filled_by(model_pages, page => page)
-  page_in = pages.filter(page => in_batch[page]) + pages.filter(page => not in_batch[page])
-  slots_read = plain.run_timed(in_batch, read_pages, ahead, steps).reads
+  warm = warm_from(in_batch, picks)
+  page_in = plain.stored_order(in_batch, warm)
+  slots_read = plain.run_timed(in_batch, warm, read_pages, ahead, steps).reads
     .flat_map(((first, count)) => List.filled_by(count, i => first + i))
 
   scenarios.run(main, autostart: false, () => {
-    other = pack_model(sample_snapshot(model_pages).reversed(), in_batch)
-    good = pack_model(sample_snapshot(model_pages), in_batch)
+    other = pack_model(sample_snapshot(model_pages).reversed(), in_batch, warm)
+    good = pack_model(sample_snapshot(model_pages), in_batch, warm)
     var bad = copy good
     for harm in harms {
       edit stored = bad[4096..]
@@ -641,6 +824,7 @@ type PagesFromEnd = Int where 1 <= it <= model_pages + 2
 
 test "whichever byte is changed, the image is refused or the restore is right" (
   in_batch: [Bool; model_pages],
+  picks: Picks,
   steps: Start,
   ahead: Ahead,
   back: PagesFromEnd,
@@ -648,7 +832,7 @@ test "whichever byte is changed, the image is refused or the restore is right" (
   bits: Flip,
 ) with scenarios {
   scenarios.run(main, autostart: false, () => {
-    good = pack_model(sample_snapshot(model_pages), in_batch)
+    good = pack_model(sample_snapshot(model_pages), in_batch, warm_from(in_batch, picks))
     var bad = copy good
     bad[max(good.size - back * 4096, 0) + offset] ^= bits
     (ended, memory) = restore_model(bad, steps, 2, ahead)

@@ -191,16 +191,24 @@ pub fn Timeline.needed_ahead(self, steps: [Step]) -> Int {
   @pages_ahead.count(page => needed_by[page] > 0)
 }
 
-// The image's header and table take one page.
+// Returns the pages as an image stores them.
+pub fn stored_order(in_batch: [Bool], warm: [Int]) -> List<Int> {
+  all_pages = List.filled_by(model_pages, page => page)
+  all_pages.filter(page => in_batch[page])
+    + warm
+    + all_pages.filter(page => not in_batch[page] and not warm.has(page))
+}
+
+// The image's header and tables take one page.
 pub fn run_timed(
   in_batch: [Bool],
+  warm: [Int],
   background_pages: Int,
   ahead_pages: Int,
   steps: [Step],
 ) -> Timeline {
-  all_pages = List.filled_by(model_pages, page => page)
-  batch = all_pages.filter(page => in_batch[page])
-  queue = all_pages.filter(page => not in_batch[page])
+  batch = stored_order(in_batch, warm).filter(page => in_batch[page])
+  queue = stored_order(in_batch, warm).filter(page => not in_batch[page])
   clock = 11 + batch.size
   var storage = Storage {
     order: batch + queue,

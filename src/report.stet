@@ -5,10 +5,12 @@ import ./address_table
 import ./batch { Tally }
 import ./byte_size { ByteSize }
 import ./pages { page_size }
+import ./plan { Plan }
 import ./restore { Restore }
 import ./storage { Nanos }
 
-pub fn of_pack(tally: Tally, in_batch: [Bool]) -> Text {
+pub fn of_pack(tally: Tally, plan: Plan) -> Text {
+  in_batch = plan.in_batch
   var chosen = 0, needed = 0, all_needs = 0, met_needs = 0
   for page, starts in tally.needed_by {
     if starts > 0 { needed += 1 }
@@ -28,6 +30,12 @@ pub fn of_pack(tally: Tally, in_batch: [Bool]) -> Text {
 
   if all_needs > 0 {
     lines.push("coverage       {percent(met_needs, all_needs)} of what those starts needed")
+  }
+
+  if not plan.warm.is_empty() {
+    met_needs += plan.warm.sum(page => Int(tally.needed_by[page]))
+    coverage = percent(met_needs, all_needs)
+    lines.push("warm list      {amount(plan.warm.size)}, which brings that to {coverage}")
   }
 
   lines.join("\n")

@@ -127,7 +127,7 @@ test "the reads and the waits match a plain version" (
   ahead: Ahead,
   steps: List<Step>,
 ) {
-  expected = plain.run_timed(in_batch, background_pages, ahead, steps)
+  expected = plain.run_timed(in_batch, [], background_pages, ahead, steps)
   Replayed { restore, reads } = replay(in_batch, background_pages, ahead, events_of(steps))
   expect reads == expected.reads
   expect restore.stats.batch_wait == expected.resumed_at * 1000
