@@ -15,10 +15,10 @@ pub type Layout {
   // Every slot holds a page, so no slot is another's copy.
   claim every slot, page in @page_in { page < @slot_of.size and @slot_of[page] == slot }
 
-// For each page, whether it's in the batch or the list.
-spec fn early_pages(plan: Plan) -> [Bool] {
+// For each page, whether it's in neither the batch nor the list.
+spec fn other_pages(plan: Plan) -> [Bool] {
   range_list(0, plan.page_count()).map(page => {
-    plan.in_batch[page] or plan.warm.any(listed => listed == page)
+    not plan.in_batch[page] and plan.warm.all(listed => listed != page)
   })
 }
 
@@ -29,7 +29,7 @@ pub spec fn slot_for(plan: Plan, page: Int) -> Int {
   if plan.in_batch[page] { return plan.in_batch[..page].count(is_chosen => is_chosen) }
   batch_size = plan.in_batch.count(is_chosen => is_chosen)
   if plan.warm.find_where(listed => listed == page) is some(rank) { return batch_size + rank }
-  batch_size + plan.warm.size + early_pages(plan)[..page].count(is_early => not is_early)
+  batch_size + plan.warm.size + other_pages(plan)[..page].count(is_other => is_other)
 }
 
 // Whether this is the layout of an image with that plan.
@@ -50,26 +50,52 @@ pub fn Layout.new(plan: Plan) -> Layout {
   require plan.page_count() < 1 << 32
   claim result.is_for(plan)
 
-  var is_early = copy plan.in_batch
-  for page in plan.warm { is_early[page] = true }
+  var is_other = plan.in_batch.map(is_chosen => not is_chosen)
+  for page in plan.warm { is_other[page] = false }
+  prove is_other == other_pages(plan)
 
-  var page_in = List<u32>()
-  page_in.reserve(plan.page_count())
-  push_pages(plan.in_batch, true, edit page_in)
-  batch_size = page_in.size
-  page_in.extend(plan.warm)
-  push_pages(is_early, false, edit page_in)
+  batch = marked_pages(plan.in_batch)
+  batch_size = batch.size
+  page_in = batch + plan.warm + marked_pages(is_other)
+  prove every slot, page in page_in { page < plan.page_count() and slot_for(plan, page) == slot }
+  prove every page in 0..plan.page_count() {
+    0 <= slot_for(plan, page) < page_in.size and page_in[slot_for(plan, page)] == page
+  }
 
   var slot_of = List.filled(plan.page_count(), u32(0))
-  for slot, page in page_in { slot_of[page] = u32(slot) }
+  for slot, page in page_in {
+    invariant slot_of.size == plan.page_count()
+    invariant every done in 0..slot { slot_of[page_in[done]] == done }
+
+    slot_of[page] = u32(slot)
+  }
+
   Layout { batch_size, page_in, slot_of }
 }
 
-// Adds the pages that have this mark, in address order.
-fn push_pages(marks: [Bool], wanted: Bool, edit pages: List<u32>) {
-  for page, mark in marks {
-    if mark == wanted { pages.push(u32(page)) }
+// Returns the pages that are marked, in address order.
+fn marked_pages(marks: [Bool]) -> List<u32> {
+  claim lists_marked(result, marks)
+
+  var pages = List<u32>()
+  for page, is_marked in marks {
+    invariant lists_marked(pages, marks[..page])
+
+    if is_marked { pages.push(u32(page)) }
   }
+
+  pages
+}
+
+spec fn lists_marked(pages: [u32], marks: [Bool]) -> Bool {
+  pages.size == marks.count(mark => mark)
+    and (every i, page in pages {
+      page < marks.size and marks[page] and i == marks[..page].count(mark => mark)
+    })
+    and every page, is_marked in marks {
+      i = marks[..page].count(mark => mark)
+      if is_marked { i < pages.size and pages[i] == page }
+    }
 }
 
 pub fn Layout.page_count(self) -> PageCount { @page_in.size }

@@ -7,6 +7,7 @@ pub type Plan {
   pub readonly warm: List<u32>,       // The warm list's pages, in the order that they're stored.
 }
   claim is_possible(@in_batch, @warm)
+  claim @warm.size <= @in_batch.size
 
 // Whether the list names no page twice, in the batch or past the end.
 pub spec fn is_possible(in_batch: [Bool], warm: [u32]) -> Bool {
@@ -27,6 +28,7 @@ pub fn Plan.checked(take in_batch: List<Bool>, take warm: List<u32>) -> Plan? {
     is_taken[page] = true
   }
 
+  proof pigeonhole_in_range(warm, page => page, 0, in_batch.size)
   Plan { in_batch, warm }
 }
 

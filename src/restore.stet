@@ -23,6 +23,11 @@ pub type ReadPages = Size where it >= 1
 // A read, or a part of one, that brings the slots from `first` up to `end` all at once.
 data Read { first: Size, end: Size, began_at: Nanos, done_at: Nanos }
 
+// Whether a read lasts as long as a read of its slots and this many more.
+spec fn Read.takes(self, more: Int, speed: Speed) -> Bool {
+  @done_at == @began_at + speed.time_to_read(Size.of((@end - @first + more) * page_size) else 0)
+}
+
 pub data Stats {
   batch_wait: Nanos = 0,
   fault_wait: Nanos = 0,
@@ -53,6 +58,8 @@ pub type Restore {
   claim @queued_from <= @layout.page_in.size and @has_slots(0, @queued_from)
   // No read is in progress that began at this very moment, so a fault now would win the tie.
   claim if @in_progress is some(read) { read.began_at < @now }
+  // It takes as long as its slots do, or one page longer if it's the rest of a fault's read.
+  claim if @in_progress is some(read) { read.takes(0, @speed) or read.takes(1, @speed) }
   // A read that has ended has been delivered, so no fault is counted for a page that has arrived.
   claim if @in_progress is some(read) { @now < read.done_at }
   claim every method { @layout == old @layout and @speed == old @speed }
@@ -183,7 +190,8 @@ fn Restore.fault<E>(edit self, page: Size, fetch: fn(Size, edit [u8]) fails E) {
   claim before Restore.deliver(restore, read, _) {
     (read == old @in_progress and read.began_at < old @now)
       or (read.first == old @layout.slot_of[page] and read.end == read.first + 1)
-      or (read.first == old @layout.slot_of[page] + 1 and not restore.memory.is_missing(page))
+      or (read.first == old @layout.slot_of[page] + 1
+        and restore.has_slots(read.first - 1, read.first))
   }
 
   // However long the queue or the read-ahead is, the process gets its page within one more read of
@@ -223,6 +231,12 @@ fn Restore.fault<E>(edit self, page: Size, fetch: fn(Size, edit [u8]) fails E) {
 
 // Counts and returns what a fault's read fetches after its own slot, if anything.
 fn Restore.read_ahead(edit self, slot: Size, began_at: Nanos) -> Read? {
+  // It takes only missing pages, and stops at its limit, the image's end or a page that isn't one.
+  claim match result {
+    some(rest) => rest.first == slot + 1 and @is_whole_read_ahead(slot, rest.end)
+    none => @is_whole_read_ahead(slot, slot + 1)
+  }
+
   first = slot + 1
   limit = min(first + @ahead_pages, @layout.page_count())
   var end = first
@@ -234,6 +248,21 @@ fn Restore.read_ahead(edit self, slot: Size, began_at: Nanos) -> Read? {
   if end == first { return none }
   @stats.pages_ahead += end - first
   Read { first, end, began_at, done_at: began_at + @speed.time_to_read((end - slot) * page_size) }
+}
+
+// Whether a fault's read, which begins at `slot`, should stop at `end`.
+spec fn Restore.is_whole_read_ahead(self, slot: Int, end: Int) -> Bool {
+  extra = end - slot - 1
+  extra <= @ahead_pages and every other, page in @layout.page_in {
+    is_missing = page < @memory.pages.size and @memory.pages[page] is :missing
+    if slot < other < end {
+      is_missing
+    } else if other == end {
+      extra == @ahead_pages or not is_missing
+    } else {
+      true
+    }
+  }
 }
 
 // Lets the background reads go on while the process runs. None begins at `time` itself, because a
@@ -270,7 +299,7 @@ pub fn Restore.finish<E>(edit self, fetch: fn(Size, edit [u8]) fails E) {
 // others that aren't missing, since splitting it would pay the latency twice.
 fn Restore.next_background_read(edit self) -> Read? {
   claim match result {
-    some(read) => read.began_at == @idle_since
+    some(read) => read.began_at == @idle_since and read.takes(0, @speed)
     none => @queued_from == @layout.page_in.size
   }
 

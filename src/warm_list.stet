@@ -42,10 +42,33 @@ pub fn choose(tally: Tally, in_batch: [Bool], size: Int) -> List<u32> {
   if room == 0 { return [] }
   var ranked = List<u32>()
   for page, starts in tally.needed_by {
+    invariant every i, listed in ranked {
+      listed < page
+        and is_candidate(tally.history, in_batch, listed)
+        and every later in i + 1..ranked.size { listed < ranked[later] }
+    }
+
+    invariant every done in 0..page {
+      if is_candidate(tally.history, in_batch, done) { ranked.has(u32.wrap(done)) }
+    }
+
     if starts > 0 and not in_batch[page] { ranked.push(u32(page)) }
   }
 
   ranked.sort_by(page => (-Int(tally.needed_by[page]), tally.earliest_micros[page], page))
+  prove every page in ranked { is_candidate(tally.history, in_batch, page) }
+  prove every page in 0..in_batch.size {
+    if is_candidate(tally.history, in_batch, page) { ranked.has(u32.wrap(page)) }
+  }
+
+  prove every i, page in ranked {
+    every later in i + 1..ranked.size { page != ranked[later] }
+  }
+
+  prove every i, page in ranked {
+    every later in i + 1..ranked.size { ranks_above(tally.history, page, ranked[later]) }
+  }
+
   ranked.truncate(room)
   ranked
 }

@@ -12,6 +12,10 @@ import ./pages { PageCount }
 // How many pages in a row, after the first of `rest`, are each `step` from the one before.
 spec fn steps_in(rest: [u32], step: Int) -> Int {
   decreases rest.size
+  claim result >= 0 and (rest.size == 0 or result < rest.size)
+  claim every i in 0..min(result + 1, rest.size) {
+    (if step == 1 { rest[i] == rest[0] + i }) and if step == -1 { rest[i] == rest[0] - i }
+  }
 
   if rest.size >= 2 and rest[1] == rest[0] + step { 1 + steps_in(rest[1..], step) } else { 0 }
 }
@@ -63,20 +67,37 @@ pub fn decode(encoded: [u8], page_count: PageCount) -> List<u32>? {
     invariant 0 <= at <= encoded.size and warm.size <= page_count
     invariant every listed: List<u32> {
       if fits(listed, page_count) and encoded == table_of(listed) {
-        warm == listed[..warm.size] and encoded[at..] == table_of(listed[warm.size..])
+        warm.size <= listed.size
+          and warm == listed[..warm.size]
+          and encoded[at..] == table_of(listed[warm.size..])
       }
     }
 
-    first = try PageCount.of(try leb128.read(encoded, edit at))
-    span = try leb128.read_signed(encoded, edit at)
-    if first >= page_count or span < -first or span >= page_count - first { return none }
-    if span.abs() >= page_count - warm.size { return none }
-    for i in 0..span.abs() + 1 {
-      warm.push(u32(if span < 0 { first - i } else { first + i }))
-    }
+    warm.extend(try read_run(encoded, edit at, page_count))
+    if warm.size > page_count { return none }
   }
 
   warm
+}
+
+// Returns the pages of the run at `at`, and moves past it.
+fn read_run(encoded: [u8], edit at: Int, page_count: PageCount) -> List<u32>? {
+  require 0 <= at < encoded.size
+  claim old at <= at <= encoded.size
+  claim if result is some(run) { run.size <= page_count }
+  claim every rest: List<u32> {
+    if fits(rest, page_count) and encoded[old at..] == table_of(rest) {
+      result is some(run)
+        and run.size <= rest.size
+        and run == rest[..run.size]
+        and encoded[at..] == table_of(rest[run.size..])
+    }
+  }
+
+  first = try PageCount.of(try leb128.read(encoded, edit at))
+  span = try leb128.read_signed(encoded, edit at)
+  if first >= page_count or span < -first or span >= page_count - first { return none }
+  List.filled_by(span.abs() + 1, i => u32(if span < 0 { first - i } else { first + i }))
 }
 
 pub spec fn fits(warm: [u32], page_count: Int) -> Bool {
