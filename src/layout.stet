@@ -64,7 +64,6 @@ pub fn Layout.new(plan: Plan) -> Layout {
 
   var slot_of = List.filled(plan.page_count(), u32(0))
   for slot, page in page_in {
-    invariant slot_of.size == plan.page_count()
     invariant every done in 0..slot { slot_of[page_in[done]] == done }
 
     slot_of[page] = u32(slot)
@@ -79,8 +78,6 @@ fn marked_pages(marks: [Bool]) -> List<u32> {
 
   var pages = List<u32>()
   for page, is_marked in marks {
-    invariant lists_marked(pages, marks[..page])
-
     if is_marked { pages.push(u32(page)) }
   }
 

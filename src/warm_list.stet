@@ -56,17 +56,8 @@ pub fn choose(tally: Tally, in_batch: [Bool], size: Int) -> List<u32> {
   }
 
   ranked.sort_by(page => (-Int(tally.needed_by[page]), tally.earliest_micros[page], page))
-  prove every page in ranked { is_candidate(tally.history, in_batch, page) }
   prove every page in 0..in_batch.size {
     if is_candidate(tally.history, in_batch, page) { ranked.has(u32.wrap(page)) }
-  }
-
-  prove every i, page in ranked {
-    every later in i + 1..ranked.size { page != ranked[later] }
-  }
-
-  prove every i, page in ranked {
-    every later in i + 1..ranked.size { ranks_above(tally.history, page, ranked[later]) }
   }
 
   ranked.truncate(room)

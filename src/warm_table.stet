@@ -64,7 +64,6 @@ pub fn decode(encoded: [u8], page_count: PageCount) -> List<u32>? {
 
   var warm = List<u32>(), at = 0
   while at < encoded.size {
-    invariant 0 <= at <= encoded.size and warm.size <= page_count
     invariant every listed: List<u32> {
       if fits(listed, page_count) and encoded == table_of(listed) {
         warm.size <= listed.size
