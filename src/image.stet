@@ -63,6 +63,8 @@ fn Format.tail_size(self, page_count: PageCount) -> Size {
 
 // The format that `write` uses.
 fn format_for(plan: Plan) -> Format {
+  claim result.has_checksums
+
   if plan.warm.is_empty() { :checked } else { :warm }
 }
 
