@@ -1,6 +1,7 @@
 #!/usr/bin/env python3
-# Packs and restores a large snapshot with the built program, $PROGRAM, and checks the batch and the
-# final memory against plain Python. It runs in an empty folder. MIB sets the snapshot's size.
+# Packs and restores a large snapshot with the built program, $PROGRAM, and checks the batch, the
+# warm list and the final memory against plain Python. It runs in an empty folder. MIB sets the
+# snapshot's size.
 import collections
 import os
 import random
@@ -46,23 +47,37 @@ with open("snapshot", "wb") as snapshot:
 hot_pages = rng.sample(range(PAGES), PAGES // 16)
 traces = [f"{start}.trace" for start in range(STARTS)]
 needed_by = collections.Counter()
+earliest = {}
 for name in traces:
-    first_verb = {}
-    for verb, address, _ in make_start(name, hot_pages):
-        first_verb.setdefault(address // PAGE, verb)
+    first_use = {}
+    for index, (verb, address, _) in enumerate(make_start(name, hot_pages)):
+        first_use.setdefault(address // PAGE, (verb, index // 4))
 
-    needed_by.update(page for page, verb in first_verb.items() if verb != "release")
+    for page, (verb, micros) in first_use.items():
+        if verb != "release":
+            needed_by[page] += 1
+            earliest[page] = min(earliest.get(page, micros), micros)
 
 room = len(hot_pages) * 99 // 100
 run("pack", "snapshot", *traces, "--out", "image", "--budget", str(room * PAGE))
+warm_room = len(hot_pages) // 2
+sizes = ["--budget", str(room // 2 * PAGE), "--warm", str(warm_room * PAGE)]
+run("pack", "snapshot", *traces, "--out", "warm-image", *sizes)
 os.remove("snapshot")
 
-batch = sorted(sorted(needed_by, key=lambda page: (-needed_by[page], page))[:room])
-with open("image", "rb") as image:
-    checksums_size = -(-8 * (1 + PAGES) // PAGE) * PAGE
-    image.seek(-PAGES * PAGE - checksums_size, os.SEEK_END)
-    for page in batch:
-        assert image.read(PAGE) == memory[page * PAGE : (page + 1) * PAGE], f"page {page}"
+ranked = sorted(needed_by, key=lambda page: (-needed_by[page], page))
+warm = sorted(ranked[room // 2 :], key=lambda page: (-needed_by[page], earliest[page], page))
+first_pages = {
+    "image": sorted(ranked[:room]),
+    "warm-image": sorted(ranked[: room // 2]) + warm[:warm_room],
+}
+
+for name, pages in first_pages.items():
+    with open(name, "rb") as image:
+        checksums_size = -(-8 * (1 + PAGES) // PAGE) * PAGE
+        image.seek(-PAGES * PAGE - checksums_size, os.SEEK_END)
+        for page in pages + sorted(set(range(PAGES)) - set(pages)):
+            assert image.read(PAGE) == memory[page * PAGE : (page + 1) * PAGE], f"{name}: {page}"
 
 for verb, address, operand in make_start("new.trace", hot_pages):
     if verb == "write":
@@ -70,6 +85,7 @@ for verb, address, operand in make_start("new.trace", hot_pages):
     elif verb == "release":
         memory[address : address + PAGE] = bytes(PAGE)
 
-run("restore", "image", "new.trace", "--out", "memory")
-with open("memory", "rb") as restored:
-    assert restored.read() == memory, "the restored memory differs"
+for name, options in [("image", []), ("warm-image", ["--read-ahead", "1M"])]:
+    run("restore", name, "new.trace", "--out", "memory", *options)
+    with open("memory", "rb") as restored:
+        assert restored.read() == memory, f"the memory restored from {name} differs"
