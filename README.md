@@ -32,15 +32,49 @@ That prints:
 
 To see what the learning is worth, pack with `--budget 0`. The same start then has 1,095 faults, and waits 118.713 ms.
 
+## When a start runs past the batch
+
+Two options help, and each works without the other:
+
+- `pack --warm SIZE` stores a **warm list** right after the batch, so the background reads fetch it first. It has the pages that earlier starts needed and the batch left out: first those that more starts needed, and then those that were needed earlier. The process waits for the list's table, but not for its pages.
+- `restore --read-ahead SIZE` has a fault also fetch the missing pages that follow its own in the image, for one latency. The process goes on as soon as its own page is there.
+
+With a batch of only 1 MiB, most of the example's start is outside it:
+
+    ./lazy-restore pack snapshot example/earlier-*.trace --budget 1M --warm 8M --out image
+    ./lazy-restore restore image example/new.trace --read-ahead 128K
+
+Each report gains a line:
+
+    warm list      1,356 pages (5.3 MiB), which brings that to 100.0%
+    pages read ahead: 704, and the start needed 657
+
+| `--budget` | `--warm` | `--read-ahead` | Faults | Total wait |
+|-|-|-|-:|-:|
+| 1M | | | 839 | 93.113 ms |
+| 1M | 8M | | 681 | 75.863 ms |
+| 1M | | 128K | 55 | 12.481 ms |
+| 1M | 8M | 128K | 45 | 10.530 ms |
+| 5M | | | 6 | 10.955 ms |
+| 5M | 8M | | 6 | 10.955 ms |
+| 5M | | 32K | 2 | 10.478 ms |
+| 5M | | 1M | 2 | 12.416 ms |
+
+With 5M, the start only lacks a product that no earlier start needed, so the list can't help. Reading too far ahead costs time, as the last row shows, because the next fault has to wait for that read.
+
+## Options
+
 | Command | Option | Default | Meaning |
 |-|-|-|-|
 | `pack` | `--out IMAGE` | required | Where to write the image |
 | | `--budget SIZE` | 16M | The most memory to put in the opening batch |
 | | `--min-starts N` | 1 | Leave out pages that fewer starts needed |
+| | `--warm SIZE` | 0 | The most memory to put in the warm list |
 | `restore` | `--out MEMORY` | | Save the process's memory, once all of it has loaded |
 | | `--latency TIME` | 100us | The storage's delay for each read |
 | | `--bandwidth SIZE` | 500M | How much the storage reads in a second |
 | | `--read-size SIZE` | 128K | The most that one background read fetches |
+| | `--read-ahead SIZE` | 0 | The most that a fault fetches after its own page |
 
 The exit code is 1 for a bad snapshot, trace or image, and 2 for a bad command line or a file that can't be read or written, or an input that changes while it's being read. It's 101 if the report can't be printed.
 
@@ -54,7 +88,7 @@ A **trace** is one start, from when the process resumes until it answers its fir
     300  write   0x2000040 01ff      # an address and the bytes, in hex
     900  release 0x100000  0x200000  # whole pages, which then read as zeros
 
-An **image** has a header, the table, the batch, the other pages and then a checksum of 8 bytes for each page. src/image.stet has the format. `restore` checks each page that it reads, and stops at the first bad one:
+An **image** has a header, the batch's table and any warm list's, the batch, the list, the other pages and then a checksum of 8 bytes for each page. src/image.stet has the format. `restore` checks each page that it reads, and stops at the first bad one:
 
     lazy-restore: image: the page at 0x3000 is damaged
 
@@ -62,7 +96,7 @@ That's the page's address in memory. The checksums don't count toward the table 
 
 An image that was packed before there were checksums still restores, with a line on standard error that says its pages are unchecked. To give it checksums, restore it with an empty trace and `--out`, and pack that.
 
-On 2 GiB and eight traces of half a million lines each, `pack` took 2.6 s and 14 MiB of memory. `restore` with `--out` took 3.3 s, and as much memory as the snapshot. Most of that time was the system's.
+On 2 GiB and eight traces of half a million lines each, `pack` took 1.3 s and 21 MiB of memory, with or without a warm list. `restore` with `--out` took about 2 s, and as much memory as the snapshot. Most of that time was the system's.
 
 ## Limits
 
@@ -76,30 +110,34 @@ These say what's true when a command succeeds. They don't rule out a panic or an
 
 **Packing**
 - Each page's count is the number of starts that read or wrote it before releasing it. The batch that `pack` writes fits `--budget`, and has no page below `--min-starts`. No other page is left out while there's room, or for one that fewer starts needed. This starts from the events that were counted: getting them from the traces' text is only tested.
-- The bytes that make up an image are a header, a table that decodes to that batch, each page of the snapshot in a slot of its own, and the pages' checksums. The batch has the first slots. That these bytes, and no others, reach the file is only tested.
-- A whole image, with or without checksums, is never accepted as a snapshot.
+- The warm list that `pack` writes fits `--warm`, and has only pages that some start needed and that aren't in the batch. No such page is left out while there's room, or left out or stored later for one that ranks below it. This too starts from the events that were counted.
+- The bytes that make up an image are a header, tables that decode to that batch and list, each page of the snapshot in a slot of its own, and the pages' checksums. The batch has the first slots, the list has the next in its own order, and the other pages follow in address order. That these bytes, and no others, reach the file is only tested.
+- A whole image of any kind is never accepted as a snapshot.
 
 **Opening an image**
-- An undamaged image of any size, with or without checksums, opens unless the system fails to read it. It has the batch that it was packed with. None of its pages is ever called damaged, and a slot that's read gives the snapshot's bytes for that slot's page.
-- If any one byte of a good image's header, table, checksums or padding is changed, the image is refused. If the byte is in a page, and the image has checksums, no read gives a wrong page. Wider damage is left to the checksums, which have 32 bits for the header and the table, and 64 for the rest.
+- An undamaged image of any size and kind opens unless the system fails to read it. It has the batch and the list that it was packed with. None of its pages is ever called damaged, and a slot that's read gives the snapshot's bytes for that slot's page.
+- The list that's read from an image never names a page twice, in the batch or past the end. That a table which does is refused is only tested.
+- If any one byte of a good image's header, tables, checksums or padding is changed, the image is refused. If the byte is in a page, and the image has checksums, no read gives a wrong page. Wider damage is left to the checksums, which have 32 bits for the header and the tables, and 64 for the rest.
 - If an image has checksums, every page that's read from it matches the one that was loaded for its address, even if the file changes meanwhile. That a bad page stops the command, and which address it names, is only tested.
-- No line of a trace and no address table can crash the code that parses it.
+- No line of a trace and neither of an image's tables can crash the code that parses it.
 - A trace's line is never accepted with a CR before its last byte. Splitting the trace into lines is only tested.
 
 **Restoring**
 - The process resumes with the whole batch and no other page. No page is missing when the memory is saved or the report is made.
 - A page that arrives never alters one that the process already has, has changed or has released.
-- From when a fault begins until its page is there, nothing is read but that page and one read that had begun earlier, however long the background queue is. So a fault wins a tie with a background read. How long the report says that a fault took is only tested.
-- If each read of a slot gives that slot's page, then each event changes the bytes, and adds those to the report's checksum, that it would if everything had been loaded first. Pages that arrive change nothing else. That the command passes the replay's reads on to the image, and gives it every event of the trace, is only tested.
+- From when a fault begins until its page is there, nothing is read but that page and one read that had begun earlier, however long the background queue is. So a fault wins a tie with a background read. However large the read-ahead, it waits at most for that read and a read of one page. How long the report says that a fault took is only tested.
+- The pages that are picked for a fault to read ahead are the missing ones right after its own, up to the limit, the image's end or the first that isn't missing. That they then arrive together when the read ends, and that the limit is `--read-ahead`, are only tested.
+- With any warm list and read-ahead, if each read of a slot gives that slot's page, then each event changes the bytes, and adds those to the report's checksum, that it would if everything had been loaded first. Pages that arrive change nothing else. That the command passes the replay's reads on to the image, and gives it every event of the trace, is only tested.
 
 ## What's only tested
 
-- Both commands from end to end: the traces' text, the image's file, the saved memory, and the restore report's table, faults, late pages and checksum. These are compared with plain versions in src/plain.tests, on generated starts of 12 pages. The plain storage moves a microsecond at a time, and also checks the order of the reads. On 256 MiB, the batch and the memory are compared with Python's.
+- Both commands from end to end: the traces' text, the image's file, the saved memory, and the restore report's table, faults, pages read ahead, late pages and checksum. These are compared with plain versions in src/plain.tests, on generated starts of 12 pages. The plain storage moves a microsecond at a time, and also checks the order of the reads. On 256 MiB, the batch, the warm list and the memory are compared with Python's.
 - On generated starts, that `restore` names the first flipped, zeroed, misplaced or foreign page that it reads, and that any one changed byte gives a refusal or the right report and memory.
 - On generated traces, that every event counts or the first stray CR's line is named.
 - That a snapshot of 5 GiB packs and restores. That script, test/huge.sh, needs as much disk and memory.
 - That lower addresses win a tie for the batch, which is compared with a plain sort.
-- By examples: the options' defaults, the time that a long table takes, the rest of both reports, the outputs' permissions, the checksums' size, the restore of an image that has none, and the refusal of bad input.
+- On generated lists, that the warm list's table takes at most 10 bytes a run.
+- By examples: the options' defaults, that an empty warm list changes nothing, the time that a long table takes, the rest of both reports, the outputs' permissions, the checksums' size, the restore of an image that has none, and the refusal of bad input.
 - That a kill, a power cut or a failing disk leaves the old output or the new one.
 
 ## What's checked as it runs
