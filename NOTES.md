@@ -1,7 +1,7 @@
 # Notes
 
 ## Open questions
-None.
+- May `--fill-gaps` take the batch past `--budget`? Its ticket fills every gap of at most SIZE, and doesn't mention the budget, but SPEC.md and rule 3 say that the batch fits it. So the budget wins: gaps only get the room that's spare, and none is filled if the needed pages use it all. To have them all filled, raise `--budget`.
 
 ## What must always hold
 1. A page that arrives in the background never overwrites one that my process has changed or released.
@@ -13,17 +13,21 @@ None.
 7. An undamaged image of any kind is never refused as damaged, and gives the same report and memory with or without checksums.
 8. However large the read-ahead, a fault waits at most for the read that had begun and a read of one page.
 9. The warm list fits its size, and no page is left out while there's room, or left out or stored later for one that ranks below it.
+10. No gap is filled in part, and none that's larger than `--fill-gaps` is filled at all.
 
 ## Other rules
 - A start needs a page if it reads or writes it before releasing it. It counts once, however often it does.
 - A trace that's named twice is two starts.
 - While the budget has room, one start is enough to put a page in the batch, unless `--min-starts` asks for more.
 - Among pages that as many starts needed, lower addresses go in the batch first.
+- A gap is a run of pages that the batch leaves out, with a page of the batch just before it and another just after it. One of at most `--fill-gaps` goes in the batch if the budget has room for all of it, whatever `--min-starts` is. It never takes the place of a page that would be in the batch without `--fill-gaps`.
+- If the spare room won't hold all of those gaps, they rank by how many starts needed their most needed page, then their least needed page, and then by the lower address. One that doesn't fit is passed over, and the next is tried.
+- A filled gap's pages are like the batch's others, so they aren't in the warm list. The report's `opening batch` and `coverage` lines count them, and its `needed` line doesn't change. It has a `gaps filled` line only if one was.
 - The warm list takes pages that some start needed and that aren't in the batch, whatever `--budget` and `--min-starts` are. Those that more starts needed rank first, then those with the earliest need in any of those starts, and then the lower addresses. A use of a page that the start has released isn't a need, however early it is.
 - An image stores the batch in address order, the warm list in ranked order, and the other pages in address order. An empty list gives the same image and report as no `--warm`.
 - The list's table takes at most 10 bytes for each run of neighboring pages. A run is pages that follow each other in the list, and whose addresses go up, or down, a page at a time. The report's table size is the batch's alone.
 - An image with a list has checksums. It's refused as damaged if the list names a page twice, in the batch or past the end.
-- The budget and `--warm` count only pages, and not the header or the tables. They, `--read-size` and `--read-ahead` are rounded down to whole pages.
+- The budget and `--warm` count only pages, and not the header or the tables. They, `--fill-gaps`, `--read-size` and `--read-ahead` are rounded down to whole pages.
 - Sizes are powers of 1,024, so 1K and 1KB are both 1,024 bytes.
 - The process has one thread, and the storage does one read at a time. A read takes the latency, plus its size over the bandwidth.
 - The header and both tables, padded to whole pages together, are one read with the batch. So is loading everything first, which pays for no header or table.
