@@ -78,6 +78,27 @@ pub fn choose(needed_by: [Int], room: Size, min_starts: Int) -> List<Int> {
   ranked.first_items(room).sorted()
 }
 
+// Returns the pages of each gap to fill, by picking the best one that still fits until none does.
+pub fn choose_gaps(needed_by: [Int], chosen: [Int], largest: Size, room: Size) -> List<List<Int>> {
+  var filled = List<List<Int>>()
+  loop {
+    spare = room - chosen.size - filled.sum(gap => gap.size)
+    var best = List<Int>(), best_needs = (-1, -1)
+    for i in 1..chosen.size {
+      gap = List
+        .filled_by(model_pages, page => page)
+        .filter(page => chosen[i - 1] < page < chosen[i])
+      if gap.is_empty() or gap.size > largest or gap.size > spare or filled.has(gap) { continue }
+      counts = gap.map(page => needed_by[page]).sorted()
+      needs = (counts[gap.size - 1], counts[0])
+      if needs > best_needs { (best, best_needs) = (gap, needs) }
+    }
+
+    if best.is_empty() { return filled }
+    filled.push(best)
+  }
+}
+
 // Returns the times at which the starts first need a page, for those that do.
 fn need_times(starts: [List<Step>], page: Int) -> List<Int> {
   starts.filter_map(steps => {
