@@ -5,6 +5,7 @@ import io
 import system
 import ./batch { MinStarts, Tally }
 import ./byte_size { ByteSize }
+import ./gaps
 import ./image
 import ./inputs { check_unchanged, each_line }
 import ./memory { Memory }
@@ -29,6 +30,7 @@ data PackOptions {
   out: cli.File,                                    // where to write the image
   budget: ByteSize = ByteSize { bytes: 16 << 20 },  // the most memory to put in the opening batch
   min_starts: MinStarts = 1,                        // leave out pages that fewer starts needed
+  fill_gaps: ByteSize = ByteSize { bytes: 0 },      // fill gaps up to this size, within the budget
   warm: ByteSize = ByteSize { bytes: 0 },           // the most memory to put in the warm list
 }
 
@@ -47,7 +49,10 @@ type ReadSize = ByteSize where it.bytes >= page_size, "has to be at least a page
 Command is cli.Cli
 
 PackOptions is cli.Cli {
-  out as "-o --out IMAGE", budget as "--budget SIZE", warm as "--warm SIZE"
+  out as "-o --out IMAGE",
+  budget as "--budget SIZE",
+  fill_gaps as "--fill-gaps SIZE",
+  warm as "--warm SIZE"
 }
 
 RestoreOptions is cli.Cli {
@@ -95,14 +100,16 @@ fn pack(snapshot_file: cli.File, traces: [cli.File], options: PackOptions) -> Te
   }
 
   tally = learn(traces, page_count)
-  in_batch = tally.best_batch(options.budget.bytes, options.min_starts)
+  best = tally.best_batch(options.budget.bytes, options.min_starts)
+  filled = gaps.fill(best, tally.needed_by, options.fill_gaps.bytes, options.budget.bytes)
+  in_batch = filled.in_batch
   warm = warm_list.choose(tally, in_batch, options.warm.bytes)
   plan = Plan.checked(in_batch, warm) else panic("the list has each page once, and not the batch's")
   io.save_with(options.out.path(), add => {
     _ = snapshot.fail_if_changed(() => image.write(snapshot, plan, add))
   })
 
-  report.of_pack(tally, plan)
+  report.of_pack(tally, plan, filled)
 }
 
 fn learn(traces: [cli.File], page_count: PageCount) -> Tally {

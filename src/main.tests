@@ -381,6 +381,139 @@ test "pages that arrive along with a fault's own cause no more faults" with scen
   })
 }
 
+// A start that needs pages 1, 3, 6 and 10 of twelve, which leaves gaps of one, two and three pages.
+fn with_gaps(scene: fn()) {
+  snapshot = lettered_snapshot("abcdefghijkl")
+  files: List<(Str, [u8])> = [
+    ("snap", snapshot),
+    ("a", "0 read 0x6000 8\n10 read 0x1000 8\n20 read 0xa000 8\n30 read 0x3000 8\n"),
+    ("b", "0 read 0x8000 8\n10 read 0x2000 8\n"),
+  ]
+
+  scenarios.run(main, autostart: false, files: files, scene)
+}
+
+// The report for that start alone, with these lines about its batch.
+fn gaps_report(batch_lines: [Str]) -> CommandResult {
+  CommandResult {
+    stdout: """
+      snapshot       12 pages (48 KiB)
+      needed         4 pages (16 KiB), over 1 start
+      {batch_lines.join("\n")}
+      coverage       100.0% of what those starts needed
+
+      """,
+  }
+}
+
+test "filled gaps are stored in address order, and the process resumes with them" with scenarios {
+  with_gaps(() => {
+    expect run_command("pack snap a --fill-gaps 8K --out image") == gaps_report([
+      "opening batch  7 pages (28 KiB), with a table of 4 B",
+      "gaps filled    2, with 3 pages (12 KiB)",
+    ])
+
+    expect read_file_bytes("image") is some(bytes)
+      and bytes[4096..13 * 4096] == lettered_snapshot("bcdefgkahijl")
+
+    write_file("new", "0 read 0x2000 8\n0 write 0x4ffe 01020304\n0 read 0x4ff8 16\n0 read 0x8000 8")
+    expect run_command("restore image new --bandwidth 4096000 --read-size 4K") == CommandResult {
+      stdout: """
+                           load first       lazy
+        wait to resume      12.100 ms   8.100 ms
+        wait on faults       0.000 ms   1.100 ms
+        total wait          12.100 ms   9.200 ms
+        first answer at     12.100 ms   9.200 ms
+        last read ends at   12.100 ms  13.600 ms
+
+        The lazy restore saved 2.900 ms, or 23.9% of the wait.
+        faults: 1, and the longest took 1.100 ms
+        late pages dropped: 0
+        checksum of the bytes that the process read: 482531ea
+
+        """,
+    }
+  })
+}
+
+test "--fill-gaps is rounded down, and never reaches the batch's outer sides" with scenarios {
+  with_gaps(() => {
+    expect run_command("pack snap a --fill-gaps 8191 --out image") == gaps_report([
+      "opening batch  5 pages (20 KiB), with a table of 6 B",
+      "gaps filled    1, with 1 page (4 KiB)",
+    ])
+
+    expect run_command("pack snap a --fill-gaps {each("1G", "8191P")} --out image") == gaps_report([
+      "opening batch  10 pages (40 KiB), with a table of 2 B",
+      "gaps filled    3, with 6 pages (24 KiB)",
+    ])
+  })
+}
+
+test "with no gap filled, the report and the image are those of no --fill-gaps" with scenarios {
+  with_gaps(() => {
+    options = each("--fill-gaps 0", "--fill-gaps 4095", "--fill-gaps 1G --budget 20479")
+    expect run_command("pack snap a {options} --out one")
+      == gaps_report(["opening batch  4 pages (16 KiB), with a table of 8 B"])
+    expect run_command("pack snap a --out other").exit_code == 0
+    expect read_file_bytes("one") == read_file_bytes("other")
+  })
+}
+
+test "filling gaps never takes the batch past its budget" with scenarios {
+  with_gaps(() => {
+    expect run_command("pack snap a --fill-gaps 1G --budget 36K --out image") == gaps_report([
+      "opening batch  7 pages (28 KiB), with a table of 4 B",
+      "gaps filled    2, with 3 pages (12 KiB)",
+    ])
+  })
+}
+
+test "a filled gap counts toward the coverage, and isn't in the warm list" with scenarios {
+  with_gaps(() => {
+    options = "--min-starts 2 --fill-gaps 4K --warm 1M"
+    expect run_command("pack snap a a b {options} --out image") == CommandResult {
+      stdout: """
+        snapshot       12 pages (48 KiB)
+        needed         6 pages (24 KiB), over 3 starts
+        opening batch  5 pages (20 KiB), with a table of 6 B
+        gaps filled    1, with 1 page (4 KiB)
+        coverage       90.0% of what those starts needed
+        warm list      1 page (4 KiB), which brings that to 100.0%
+
+        """,
+    }
+
+    write_file("late", "0 read 0x2000 8\n1100 read 0x8000 8\n")
+    expect run_command("restore image late --bandwidth 4096000 --read-size 4K") == CommandResult {
+      stdout: """
+                           load first       lazy
+        wait to resume      12.100 ms   6.100 ms
+        wait on faults       0.000 ms   0.000 ms
+        total wait          12.100 ms   6.100 ms
+        first answer at     13.200 ms   7.200 ms
+        last read ends at   12.100 ms  13.800 ms
+
+        The lazy restore saved 6.000 ms, or 49.5% of the wait.
+        faults: 0, and the longest took 0.000 ms
+        late pages dropped: 0
+        checksum of the bytes that the process read: e6346de0
+
+        """,
+    }
+  })
+}
+
+test "a bad --fill-gaps is a bad command line" with scenarios {
+  with_gaps(() => {
+    refused = run_command("pack snap a --fill-gaps={each("some", "-4K")} --out image")
+    expect refused.exit_code == 2
+      and refused.stdout == ""
+      and refused.stderr.contains("--fill-gaps")
+    expect read_file_bytes("image") is none
+  })
+}
+
 // Returns a report's lines, with one space between columns.
 fn lines_of(printed: Str) -> List<Text> {
   printed.lines().map(line => line.words().list().join(" "))
@@ -397,6 +530,7 @@ test "both commands match plain versions, from the traces to the report" (
   steps: Start,
   room: Room,
   min_starts: FewStarts,
+  largest_gap: Room,
   warm_room: Room,
   background_pages: SmallRead,
   ahead: Ahead,
@@ -404,7 +538,9 @@ test "both commands match plain versions, from the traces to the report" (
 ) with scenarios {
   starts = earlier.map(start => copy start[..])
   needed_by = plain.count_needs(starts)
-  chosen = plain.choose(needed_by, room, min_starts)
+  most_needed = plain.choose(needed_by, room, min_starts)
+  filled = plain.choose_gaps(needed_by, most_needed, largest_gap, room)
+  chosen = most_needed + filled.flat_map(gap => copy gap)
   in_batch = List.filled_by(model_pages, page => chosen.has(page))
   warm = plain.choose_warm(starts, in_batch, warm_room)
   order = plain.stored_order(in_batch, warm)
@@ -416,10 +552,17 @@ test "both commands match plain versions, from the traces to the report" (
     write_file("snap", snapshot)
     for i, start in earlier { write_file("t{i}", plain.trace_of(start)) }
     limits = "--budget {room * 4096 + spare} --min-starts {min_starts}"
-    packed =
-      run_command("pack snap t0 t1 t2 -o image {limits} --warm {warm_room * 4096 + spare}").stdout
+    extras = "--fill-gaps {largest_gap * 4096 + spare} --warm {warm_room * 4096 + spare}"
+    packed = run_command("pack snap t0 t1 t2 -o image {limits} {extras}").stdout
     expect packed.contains("needed         {needed_by.count(count => count > 0)} page")
     expect packed.contains("opening batch  {chosen.size} page")
+    if filled.is_empty() {
+      expect not packed.contains("gaps filled")
+    } else {
+      added = chosen.size - most_needed.size
+      expect packed.contains("gaps filled    {filled.size}, with {added} page")
+    }
+
     if warm.is_empty() {
       expect not packed.contains("warm list")
     } else {

@@ -4,12 +4,13 @@ import unicode
 import ./address_table
 import ./batch { Tally }
 import ./byte_size { ByteSize }
+import ./gaps { Filled }
 import ./pages { page_size }
 import ./plan { Plan }
 import ./restore { Restore }
 import ./storage { Nanos }
 
-pub fn of_pack(tally: Tally, plan: Plan) -> Text {
+pub fn of_pack(tally: Tally, plan: Plan, filled: Filled) -> Text {
   in_batch = plan.in_batch
   var chosen = 0, needed = 0, all_needs = 0, met_needs = 0
   for page, starts in tally.needed_by {
@@ -27,6 +28,10 @@ pub fn of_pack(tally: Tally, plan: Plan) -> Text {
     "needed         {amount(needed)}, over {Int(tally.starts).with_noun("start", "starts")}",
     "opening batch  {amount(chosen)}, with a table of {table_size}",
   ]
+
+  if filled.gaps > 0 {
+    lines.push("gaps filled    {filled.gaps.with_commas()}, with {amount(filled.pages)}")
+  }
 
   if all_needs > 0 {
     lines.push("coverage       {percent(met_needs, all_needs)} of what those starts needed")
