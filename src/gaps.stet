@@ -8,16 +8,69 @@ data Gap { first: Size, end: Size }
 // A batch, and how many gaps and pages were added to it.
 pub data Filled { in_batch: List<Bool>, gaps: Int = 0, pages: Int = 0 }
 
+// Whether the batch leaves out the pages from `first` up to `end`, and has those on either side.
+spec fn is_gap(in_batch: [Bool], first: Int, end: Int) -> Bool {
+  0 < first < end < in_batch.size
+    and in_batch[first - 1]
+    and in_batch[end]
+    and every page in first..end { not in_batch[page] }
+}
+
+// The rule for filling a batch's gaps, with both sizes in bytes. No page leaves the batch, and
+// none joins it from before its first or after its last. A gap is filled whole and is small
+// enough, or else it's left as it was, and is too large for `largest` or for the room that's left.
+pub spec fn is_filled(after: [Bool], before: [Bool], largest: Int, budget: Int) -> Bool {
+  spare = budget - after.count(is_chosen => is_chosen) * page_size
+  after.size == before.size
+    and (every page in 0..before.size {
+      if after[page] != before[page] {
+        after[page] and before[..page].has(true) and before[page..].has(true)
+      }
+    })
+    and every first in 0..before.size {
+      every end in 0..before.size {
+        size = (end - first) * page_size
+        if is_gap(before, first, end) {
+          (every page in first..end { after[page] == after[first] })
+            and if after[first] { size <= largest } else { size > largest or size > spare }
+        }
+      }
+    }
+}
+
 // Both sizes are in bytes. A gap that the budget can't hold all of is passed over.
 pub fn fill(in_batch: [Bool], needed_by: [u32], largest: Int, budget: Int) -> Filled {
   require largest >= 0, budget >= 0, in_batch.size == needed_by.size
+  claim is_filled(result.in_batch, in_batch, largest, budget)
+  claim result.in_batch.count(is_chosen => is_chosen)
+    == in_batch.count(is_chosen => is_chosen) + result.pages
+  claim result.pages == 0 or result.in_batch.count(is_chosen => is_chosen) * page_size <= budget
+  claim if largest < page_size { result.in_batch == in_batch }
 
   var filled = Filled { in_batch: copy in_batch }
   if largest < page_size { return filled }
   spare = budget / page_size - in_batch.count(is_chosen => is_chosen)
   var ranked = find_gaps(in_batch, largest / page_size)
   ranked.sort_by(gap => rank(needed_by[gap.first..gap.end]))
-  for gap in ranked {
+  for done, gap in ranked {
+    invariant filled.in_batch.size == in_batch.size
+    invariant filled.pages == 0 or 0 < filled.pages <= spare
+    invariant filled.in_batch.count(is_chosen => is_chosen)
+      == in_batch.count(is_chosen => is_chosen) + filled.pages
+    invariant every page in 0..in_batch.size {
+      if filled.in_batch[page] != in_batch[page] {
+        filled.in_batch[page] and any i in 0..done { ranked[i].first <= page < ranked[i].end }
+      }
+    }
+
+    invariant every i in 0..done {
+      (every page in ranked[i].first..ranked[i].end {
+        filled.in_batch[page] == filled.in_batch[ranked[i].first]
+      })
+        and (filled.in_batch[ranked[i].first]
+          or filled.pages + ranked[i].end - ranked[i].first > spare)
+    }
+
     if filled.pages + gap.end - gap.first > spare { continue }
     filled.in_batch[gap.first..gap.end].fill(true)
     filled.gaps += 1
@@ -29,15 +82,38 @@ pub fn fill(in_batch: [Bool], needed_by: [u32], largest: Int, budget: Int) -> Fi
 
 // Returns the gaps of at most this many pages, in address order.
 fn find_gaps(in_batch: [Bool], most_pages: Size) -> List<Gap> {
+  claim lists_gaps(result, in_batch, most_pages)
+
   // The page after the batch's latest, or 0 if there's none yet.
   var found = List<Gap>(), first = 0
   for end, is_chosen in in_batch {
+    invariant 0 <= first <= end and (first == 0 or in_batch[first - 1])
+    invariant every page in first..end { not in_batch[page] }
+    invariant lists_gaps(found, in_batch[..end], most_pages)
+
     if not is_chosen { continue }
     if 0 < first < end and end - first <= most_pages { found.push(Gap { first, end }) }
     first = end + 1
   }
 
   found
+}
+
+// Whether these are all of the gaps of at most this many pages, once each.
+spec fn lists_gaps(gaps: [Gap], in_batch: [Bool], most_pages: Int) -> Bool {
+  (every gap in gaps {
+    is_gap(in_batch, gap.first, gap.end) and gap.end - gap.first <= most_pages
+  })
+    and (every i in 0..gaps.size {
+      every earlier in 0..i { gaps[earlier] != gaps[i] }
+    })
+    and every first in 0..in_batch.size {
+      every end in 0..in_batch.size {
+        if is_gap(in_batch, first, end) and end - first <= most_pages {
+          any gap in gaps { gap.first == first and gap.end == end }
+        }
+      }
+    }
 }
 
 // Puts gaps in order by their most needed page, and then by their least needed.

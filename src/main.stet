@@ -67,17 +67,24 @@ type BadInput { place: Text, message: Text }
 type OutputIsInput {}
 
 fn pack(snapshot_file: cli.File, traces: [cli.File], options: PackOptions) -> Text {
-  // The batch that's written is the best for these traces and options.
+  // The batch that's written is the best for these traces and options, with its gaps filled.
   claim before image.write(_, plan, _) {
     any learn(files, _) returned tally {
-      files == traces
-        and batch.is_best_batch(
-          plan.in_batch, tally.history, options.budget.bytes, options.min_starts,
-        )
+      any Tally.best_batch(_, _, _) returned best {
+        files == traces
+          and batch.is_best_batch(best, tally.history, options.budget.bytes, options.min_starts)
+          and gaps.is_filled(plan.in_batch, best, options.fill_gaps.bytes, options.budget.bytes)
+          and if options.fill_gaps.bytes < page_size { plan.in_batch == best }
+      }
     }
   }
 
-  // So is the warm list.
+  // Whatever is added to it, the process never waits for more pages than the budget allows.
+  claim before image.write(_, plan, _) {
+    plan.in_batch.count(is_chosen => is_chosen) * page_size <= options.budget.bytes
+  }
+
+  // The warm list is the best for that batch.
   claim before image.write(_, plan, _) {
     any learn(files, _) returned tally {
       files == traces
