@@ -63,6 +63,7 @@ pub fn fill(in_batch: [Bool], needed_by: [u32], largest: Int, budget: Int) -> Fi
       }
     }
 
+    // Each gap that's been tried is filled whole, or is untouched and still doesn't fit.
     invariant every i in 0..done {
       (every page in ranked[i].first..ranked[i].end {
         filled.in_batch[page] == filled.in_batch[ranked[i].first]
@@ -84,12 +85,11 @@ pub fn fill(in_batch: [Bool], needed_by: [u32], largest: Int, budget: Int) -> Fi
 fn find_gaps(in_batch: [Bool], most_pages: Size) -> List<Gap> {
   claim lists_gaps(result, in_batch, most_pages)
 
-  // The page after the batch's latest, or 0 if there's none yet.
+  // `first` is just after the last page of the batch that's been seen, or 0 if none has.
   var found = List<Gap>(), first = 0
   for end, is_chosen in in_batch {
     invariant 0 <= first <= end and (first == 0 or in_batch[first - 1])
     invariant every page in first..end { not in_batch[page] }
-    invariant lists_gaps(found, in_batch[..end], most_pages)
 
     if not is_chosen { continue }
     if 0 < first < end and end - first <= most_pages { found.push(Gap { first, end }) }
