@@ -1,7 +1,7 @@
 #!/usr/bin/env python3
-# Packs and restores a large snapshot with the built program, $PROGRAM, and checks the batch, the
-# warm list and the final memory against plain Python. It runs in an empty folder. MIB sets the
-# snapshot's size.
+# Packs and restores a large snapshot with the built program, $PROGRAM, and checks the batch, its
+# filled gaps, the warm list and the final memory against plain Python. It runs in an empty folder.
+# MIB sets the snapshot's size.
 import collections
 import os
 import random
@@ -63,13 +63,27 @@ run("pack", "snapshot", *traces, "--out", "image", "--budget", str(room * PAGE))
 warm_room = len(hot_pages) // 2
 sizes = ["--budget", str(room // 2 * PAGE), "--warm", str(warm_room * PAGE)]
 run("pack", "snapshot", *traces, "--out", "warm-image", *sizes)
+
+# This budget has room for only some of the gaps.
+filled_room = len(hot_pages) * 5 // 4
+sizes = ["--budget", str(filled_room * PAGE), "--fill-gaps", str(8 * PAGE)]
+run("pack", "snapshot", *traces, "--out", "filled-image", "--min-starts", "2", *sizes)
 os.remove("snapshot")
 
 ranked = sorted(needed_by, key=lambda page: (-needed_by[page], page))
 warm = sorted(ranked[room // 2 :], key=lambda page: (-needed_by[page], earliest[page], page))
+filled = sorted(page for page in ranked if needed_by[page] >= 2)
+gaps = [range(low + 1, high) for low, high in zip(filled, filled[1:]) if 1 <= high - low - 1 <= 8]
+assert len(filled) < filled_room < len(filled) + sum(map(len, gaps))
+gaps.sort(key=lambda gap: (-max(needed_by[p] for p in gap), -min(needed_by[p] for p in gap)))
+for gap in gaps:
+    if len(filled) + len(gap) <= filled_room:
+        filled += gap
+
 first_pages = {
     "image": sorted(ranked[:room]),
     "warm-image": sorted(ranked[: room // 2]) + warm[:warm_room],
+    "filled-image": sorted(filled),
 }
 
 for name, pages in first_pages.items():
@@ -85,7 +99,7 @@ for verb, address, operand in make_start("new.trace", hot_pages):
     elif verb == "release":
         memory[address : address + PAGE] = bytes(PAGE)
 
-for name, options in [("image", []), ("warm-image", ["--read-ahead", "1M"])]:
+for name, options in [("image", []), ("warm-image", ["--read-ahead", "1M"]), ("filled-image", [])]:
     run("restore", name, "new.trace", "--out", "memory", *options)
     with open("memory", "rb") as restored:
         assert restored.read() == memory, f"the memory restored from {name} differs"
