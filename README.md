@@ -62,13 +62,25 @@ Each report gains a line:
 
 With 5M, the start only lacks a product that no earlier start needed, so the list can't help. Reading too far ahead costs time, as the last row shows, because the next fault has to wait for that read.
 
+## When the batch has small gaps
+
+A few starts never touch quite every page of a busy heap, so the batch has gaps, and the next start faults in them. A **gap** is a run of pages that the batch leaves out, with a page of the batch just before it and another just after it.
+
+`pack --fill-gaps SIZE` puts each gap of at most SIZE in the batch too, whether or not any start needed its pages. They're then like the batch's others, so the report's `opening batch` and `coverage` count them, and they aren't in the warm list. If any gap was filled, the report gains a line:
+
+    opening batch  7 pages (28 KiB), with a table of 4 B
+    gaps filled    2, with 3 pages (12 KiB)
+
+**The batch still fits `--budget`.** Gaps only get the room that's spare, so if the needed pages use it all, none is filled until you raise it. A gap is filled whole or not at all. If there's room for only some, those with the most needed pages go first, and then those at lower addresses.
+
 ## Options
 
 | Command | Option | Default | Meaning |
 |-|-|-|-|
 | `pack` | `--out IMAGE` | required | Where to write the image |
 | | `--budget SIZE` | 16M | The most memory to put in the opening batch |
-| | `--min-starts N` | 1 | Leave out pages that fewer starts needed |
+| | `--min-starts N` | 1 | Leave out pages that fewer starts needed, unless they're in a filled gap |
+| | `--fill-gaps SIZE` | 0 | The largest gap to fill, while the budget has room |
 | | `--warm SIZE` | 0 | The most memory to put in the warm list |
 | `restore` | `--out MEMORY` | | Save the process's memory, once all of it has loaded |
 | | `--latency TIME` | 100us | The storage's delay for each read |
@@ -109,7 +121,8 @@ On 2 GiB and eight traces of half a million lines each, `pack` took 1.3 s and 21
 These say what's true when a command succeeds. They don't rule out a panic or an endless loop, and that good input does succeed is only tested. Those about a file suppose that it doesn't change while it's read.
 
 **Packing**
-- Each page's count is the number of starts that read or wrote it before releasing it. The batch that `pack` writes fits `--budget`, and has no page below `--min-starts`. No other page is left out while there's room, or for one that fewer starts needed. This starts from the events that were counted: getting them from the traces' text is only tested.
+- Each page's count is the number of starts that read or wrote it before releasing it. The batch that `pack` writes fits `--budget`, even with its gaps filled. Before they're filled, it has no page below `--min-starts`, and no other page is left out while there's room, or for one that fewer starts needed. This starts from the events that were counted: getting them from the traces' text is only tested.
+- Filling takes no page out of the batch, and adds only whole gaps of at most `--fill-gaps`. Such a gap is left open only if it's larger than the room that the budget has left. Which gaps get the room when it won't hold them all is only tested.
 - The warm list that `pack` writes fits `--warm`, and has only pages that some start needed and that aren't in the batch. No such page is left out while there's room, or left out or stored later for one that ranks below it. This too starts from the events that were counted.
 - The bytes that make up an image are a header, tables that decode to that batch and list, each page of the snapshot in a slot of its own, and the pages' checksums. The batch has the first slots, the list has the next in its own order, and the other pages follow in address order. That these bytes, and no others, reach the file is only tested.
 - A whole image of any kind is never accepted as a snapshot.
@@ -131,13 +144,14 @@ These say what's true when a command succeeds. They don't rule out a panic or an
 
 ## What's only tested
 
-- Both commands from end to end: the traces' text, the image's file, the saved memory, and the restore report's table, faults, pages read ahead, late pages and checksum. These are compared with plain versions in src/plain.tests, on generated starts of 12 pages. The plain storage moves a microsecond at a time, and also checks the order of the reads. On 256 MiB, the batch, the warm list and the memory are compared with Python's.
+- Both commands from end to end: the traces' text, the image's file, the saved memory, and the restore report's table, faults, pages read ahead, late pages and checksum. These are compared with plain versions in src/plain.tests, on generated starts of 12 pages. The plain storage moves a microsecond at a time, and also checks the order of the reads. On 256 MiB, the batch, its filled gaps, the warm list and the memory are compared with Python's.
 - On generated starts, that `restore` names the first flipped, zeroed, misplaced or foreign page that it reads, and that any one changed byte gives a refusal or the right report and memory.
 - On generated traces, that every event counts or the first stray CR's line is named.
 - That a snapshot of 5 GiB packs and restores. That script, test/huge.sh, needs as much disk and memory.
 - That lower addresses win a tie for the batch, which is compared with a plain sort.
+- The order in which gaps get the spare room, and the numbers of gaps and pages in the `gaps filled` line, which are compared with a plain version.
 - On generated lists, that the warm list's table takes at most 10 bytes a run.
-- By examples: the options' defaults, that an empty warm list changes nothing, the time that a long table takes, the rest of both reports, the outputs' permissions, the checksums' size, the restore of an image that has none, and the refusal of bad input.
+- By examples: the options' defaults, that an empty warm list or a `--fill-gaps` that fills nothing changes nothing, the time that a long table takes, the rest of both reports, the outputs' permissions, the checksums' size, the restore of an image that has none, and the refusal of bad input.
 - That a kill, a power cut or a failing disk leaves the old output or the new one.
 
 ## What's checked as it runs
