@@ -20,7 +20,7 @@
 - A trace that's named twice is two starts.
 - While the budget has room, one start is enough to put a page in the batch, unless `--min-starts` asks for more.
 - Among pages that as many starts needed, lower addresses go in the batch first.
-- A gap is a run of pages that the batch leaves out, with a page of the batch just before it and another just after it. One of at most `--fill-gaps` goes in the batch if the budget has room for all of it, whatever `--min-starts` is. It never takes the place of a page that would be in the batch without `--fill-gaps`.
+- A gap is a run of pages that the batch leaves out, with a page of the batch just before it and another just after it. One of at most `--fill-gaps` goes in the batch if the budget has room for all of it, whatever `--min-starts` is. It never takes the place of a page that would be in the batch without `--fill-gaps`. A page below `--min-starts` that isn't in a filled gap stays out, even if more starts needed it than a filled gap's pages, since it's left out by that option and not for them.
 - If the spare room won't hold all of those gaps, they rank by how many starts needed their most needed page, then their least needed page, and then by the lower address. One that doesn't fit is passed over, and the next is tried.
 - A filled gap's pages are like the batch's others, so they aren't in the warm list. The report's `opening batch` and `coverage` lines count them, and its `needed` line doesn't change. It has a `gaps filled` line only if one was.
 - The warm list takes pages that some start needed and that aren't in the batch, whatever `--budget` and `--min-starts` are. Those that more starts needed rank first, then those with the earliest need in any of those starts, and then the lower addresses. A use of a page that the start has released isn't a need, however early it is.
