@@ -118,29 +118,35 @@ On 2 GiB and eight traces of half a million lines each, `pack` took 1.3 s and 21
 
 ## What's proved
 
-These say what's true when a command succeeds. They don't rule out a panic or an endless loop, and that good input does succeed is only tested. Those about a file suppose that it doesn't change while it's read.
+Unless they say otherwise, these are about a command that succeeds, and a file that doesn't change while it's read. They don't rule out a panic, an endless loop or running out of memory.
+
+They cover the logic, and not what goes in and out of it. So it's only tested that good input succeeds, that the options and all of a trace's events are read correctly, and that the right bytes reach `--out` and the right numbers reach the reports.
 
 **Packing**
-- Each page's count is the number of starts that read or wrote it before releasing it. The batch that `pack` writes fits `--budget`, even with its gaps filled. Before they're filled, it has no page below `--min-starts`, and no other page is left out while there's room, or for one that fewer starts needed. This starts from the events that were counted: getting them from the traces' text is only tested.
+- A page counts once for each start that read or wrote it before releasing it.
+- The batch fits `--budget`, even with its gaps filled.
+- Before its gaps are filled, the batch has no page below `--min-starts`. No other page is left out while there's room, or for one that fewer starts needed.
 - Filling takes no page out of the batch, and adds only whole gaps of at most `--fill-gaps`. Such a gap is left open only if it's larger than the room that the budget has left. Which gaps get the room when it won't hold them all is only tested.
-- The warm list that `pack` writes fits `--warm`, and has only pages that some start needed and that aren't in the batch. No such page is left out while there's room, or left out or stored later for one that ranks below it. This too starts from the events that were counted.
-- The bytes that make up an image are a header, tables that decode to that batch and list, each page of the snapshot in a slot of its own, and the pages' checksums. The batch has the first slots, the list has the next in its own order, and the other pages follow in address order. That these bytes, and no others, reach the file is only tested.
-- A whole image of any kind is never accepted as a snapshot.
+- The warm list fits `--warm`, and has only pages that some start needed and that aren't in the batch. It has the highest ranked of those, in order, and as many as fit.
+- An image has each page of the snapshot once: first the batch, then the list in its own order, and then the others in address order. Its tables give back that batch and list, and its checksums are those of the snapshot's pages.
+- An undamaged image of any kind is never accepted as a snapshot. One that's damaged or cut short may be.
 
-**Opening an image**
-- An undamaged image of any size and kind opens unless the system fails to read it. It has the batch and the list that it was packed with. None of its pages is ever called damaged, and a slot that's read gives the snapshot's bytes for that slot's page.
+**Reading an image or a trace**
+- An undamaged image of any size and kind opens unless the system fails to read it. It has the batch and the list that it was packed with. Each page that's read from it is the snapshot's, and none is ever called damaged.
 - The list that's read from an image never names a page twice, in the batch or past the end. That a table which does is refused is only tested.
 - If any one byte of a good image's header, tables, checksums or padding is changed, the image is refused. If the byte is in a page, and the image has checksums, no read gives a wrong page. Wider damage is left to the checksums, which have 32 bits for the header and the tables, and 64 for the rest.
-- If an image has checksums, every page that's read from it matches the one that was loaded for its address, even if the file changes meanwhile. That a bad page stops the command, and which address it names, is only tested.
-- No line of a trace and neither of an image's tables can crash the code that parses it.
-- A trace's line is never accepted with a CR before its last byte. Splitting the trace into lines is only tested.
+- If an image has checksums, no page gets past them unchecked, even if the file changes during the restore. That a bad page stops the command, and which address it names, is only tested.
+- No line of a trace and neither of an image's tables can make the code that parses it panic. A line is held whole, though, so a huge one can use up the memory.
+- A trace's line is never accepted with a CR before its last byte.
 
 **Restoring**
 - The process resumes with the whole batch and no other page. No page is missing when the memory is saved or the report is made.
 - A page that arrives never alters one that the process already has, has changed or has released.
-- From when a fault begins until its page is there, nothing is read but that page and one read that had begun earlier, however long the background queue is. So a fault wins a tie with a background read. However large the read-ahead, it waits at most for that read and a read of one page. How long the report says that a fault took is only tested.
-- The pages that are picked for a fault to read ahead are the missing ones right after its own, up to the limit, the image's end or the first that isn't missing. That they then arrive together when the read ends, and that the limit is `--read-ahead`, are only tested.
-- With any warm list and read-ahead, if each read of a slot gives that slot's page, then each event changes the bytes, and adds those to the report's checksum, that it would if everything had been loaded first. Pages that arrive change nothing else. That the command passes the replay's reads on to the image, and gives it every event of the trace, is only tested.
+- A fault goes ahead of every queued background read, and wins a tie with one. It waits at most for the read that had already begun, and then for a read of its own page alone. That earlier read may be a long one: a background read, or the last fault's read-ahead.
+- A fault reads ahead only the missing pages that come right after its own in the image. It stops at its limit, the image's end or the first page that isn't missing. That they then arrive together when the read ends is only tested.
+- With any batch, warm list and read-ahead, the process reads, and ends up with, the same bytes as if everything had been loaded first. That's proved for each event, provided that the replay is given the pages that it asks for. That `restore` gets those from the image is only tested.
+
+It's only tested that reads keep to `--read-size` and `--read-ahead`, how long a read takes, and how long the report says that a fault took.
 
 ## What's only tested
 
