@@ -142,6 +142,22 @@ test "an image without checksums restores with a warning, and isn't a snapshot" 
   })
 }
 
+const not_a_snapshot = "this is an image made by `pack`, and not a snapshot"
+
+test "a broken image isn't packed as if it were memory" with scenarios {
+  with_tool(() => {
+    var damaged = old_image()
+    damaged[25] = 2
+    var marked = lettered_snapshot("abcd")
+    marked[..8].copy_from("LAZYWARM")
+    write_file("broken", each(damaged, copy old_image()[..6 * 4096], marked))
+    write_file("c", "0 read 0x1000 8\n10 read 0x3000 8\n")
+    write_file("image", "as it was")
+    expect run_command("pack broken c --out image") == refusal(1, "broken: {not_a_snapshot}")
+    expect read_file("image") == "as it was"
+  })
+}
+
 // The header and pages 2 and 5 take 4 ms. Pages 0 and 1 are then read until 7 ms, so the fault on
 // page 7 at 4.5 ms ends at 9 ms. Pages 3 and 4 take until 12 ms, and pages 6 and 7 until 15 ms.
 test "restore reports the waits and saves the memory, as worked by hand" with scenarios {
