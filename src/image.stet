@@ -182,18 +182,19 @@ pub proof fn opens_as_before(bytes: [u8], format: Format, plan: Plan, at: Int, b
   if byte != bytes[at] and not is_in_page { damage_shows(bytes, at, byte) }
 }
 
+// Whether these bytes begin as an image does, whatever follows.
+spec fn is_marked(bytes: [u8]) -> Bool {
+  any format: Format { bytes.starts_with(format.magic) }
+}
+
 // Returns how many pages a snapshot has. It's a plain dump of memory, starting at address 0.
 pub fn count_pages(snapshot: io.File) -> PageCount {
   claim never uses files except [files.read]
 
-  // No image, of any format, is taken for a snapshot.
+  // No image is taken for a snapshot, however damaged it is, and nothing else is called one.
   claim every contents: List<u8> {
-    every plan: Plan {
-      every format: Format {
-        if succeeds and io.holds(snapshot.name, contents) {
-          not is_whole_image(contents, format, plan)
-        }
-      }
+    if io.holds(snapshot.name, contents) {
+      if is_marked(contents) { fails } else { never fails Problem.already_packed }
     }
   }
 
@@ -215,7 +216,7 @@ pub fn write(snapshot: io.File, plan: Plan, add: fn([u8]) fails io.Error) -> Pro
   claim never uses files except [files.read, add]
   claim every contents: List<u8> {
     if succeeds and io.holds(snapshot.name, contents) {
-      is_image_of(result, format_for(plan), contents, plan)
+      is_image_of(result, format_for(plan), contents, plan) and not is_marked(contents)
     }
   }
 

@@ -832,6 +832,21 @@ test "a snapshot that changes during a pack is never mixed or cut short" with sc
   })
 }
 
+test "a snapshot that becomes an image during a pack is never packed" with scenarios {
+  with_tool(() => {
+    right = image_of(sample_snapshot(8), "a")
+    write_file("image", "as it was")
+    ended = run_while_rewriting("pack snap a -o image", "snap", right[..8 * 4096])
+    if ended.exit_code == 0 {
+      expect read_file_bytes("image") == right
+    } else {
+      expect ended == refusal(1, "snap: {not_a_snapshot}")
+        or ended == refusal(2, "snap: it has changed since it was read")
+      expect read_file("image") == "as it was"
+    }
+  })
+}
+
 test "an image that changes during a restore never gives a mixed memory" with scenarios {
   with_tool(() => {
     pack_image()
