@@ -8,12 +8,13 @@
 2. When my process waits for a page, that page is read before any queued background read.
 3. The opening batch fits my budget, and no page is left out of it for one that fewer starts needed, or while there's room.
 4. Every page comes back at its own address: with any options, my process reads, and ends up with, the same bytes as if everything had been loaded first.
-5. An image with a damaged table is refused, and a pack that fails leaves my files as they were.
+5. An image with a damaged table is refused, and a pack that's refused or fails leaves my files as they were.
 6. Whichever one byte of an image with checksums is changed, `restore` either refuses it or gives exactly the right report and memory.
 7. An undamaged image of any kind is never refused as damaged, and gives the same report and memory with or without checksums.
 8. However large the read-ahead, a fault waits at most for the read that had begun and a read of one page.
 9. The warm list fits its size, and no page is left out while there's room, or left out or stored later for one that ranks below it.
 10. No gap is filled in part, and none that's larger than `--fill-gaps` is filled at all.
+11. No file that begins as an image does is ever packed.
 
 ## Other rules
 - A start needs a page if it reads or writes it before releasing it. It counts once, however often it does.
@@ -41,8 +42,8 @@
 - Any page, even one that was read ahead, is dropped and counted as late if it isn't missing when it arrives.
 - The process answers at its trace's last event. The background reads then go on until no page is missing.
 - A trace's times can't go back, and its sizes can't be zero or reach past the snapshot. The first bad line stops the command, and nothing is written.
-- A snapshot has to be a regular file of whole pages, and smaller than 16 TiB. It can't be an image of any kind. To get an image's snapshot back, restore it with an empty trace and `--out`.
-- If the snapshot changes size while the traces are read, or is rewritten while it's copied, or the image is rewritten during a replay, or a trace changes while it's read, the command stops and nothing is written. That goes by the file's size and time. To use a trace that's still being recorded, pipe it in. Replacing a file by a rename, as `pack` does, is harmless.
+- A snapshot has to be a regular file of whole pages, and smaller than 16 TiB. It can't begin with `LAZYIMG1`, `LAZYIMG2` or `LAZYWARM`, whatever follows. To get an image's snapshot back, restore it with an empty trace and `--out`.
+- If the snapshot changes size or becomes an image while the traces are read, or is rewritten while it's copied, or the image is rewritten during a replay, or a trace changes while it's read, the command stops and nothing is written. That goes by the file's size and time. To use a trace that's still being recorded, pipe it in. Replacing a file by a rename, as `pack` does, is harmless.
 - Every page that's read from an image is checked before the process can see it, even one that's then dropped as late. A released page that's never read isn't checked.
 - A page is bad if it isn't the one that was packed for its address. The first bad page that's read stops `restore`, with exit code 1, no report and `--out` as it was. If the image's size or time has changed, the exit code is 2 instead.
 - Damage to the checksums is refused as a damaged table is, before any page is read. So a copy whose end is missing or zeros gets no page's address in its message.

@@ -113,6 +113,7 @@ On 2 GiB and eight traces of half a million lines each, `pack` took 1.3 s and 21
 ## Limits
 
 - `restore` may need as much memory as the snapshot, even without `--out`.
+- `pack` knows an image by its first eight bytes, which are `LAZYIMG1`, `LAZYIMG2` or `LAZYWARM`. So real memory that begins so can't be packed, and an image that has lost those bytes isn't recognized.
 - A change to a snapshot or a trace while it's being read may go unnoticed if it keeps the file's size and time, as `cp -p` or a write through `mmap` can. So may one to an image without checksums.
 - The checksums are CRCs, which catch accidents. Someone who can write to an image can forge them.
 
@@ -129,7 +130,7 @@ They cover the logic, and not what goes in and out of it. So it's only tested th
 - Filling takes no page out of the batch, and adds only whole gaps of at most `--fill-gaps`. Such a gap is left open only if it's larger than the room that the budget has left. Which gaps get the room when it won't hold them all is only tested.
 - The warm list fits `--warm`, and has only pages that some start needed and that aren't in the batch. It has the highest ranked of those, in order, and as many as fit.
 - An image has each page of the snapshot once: first the batch, then the list in its own order, and then the others in address order. Its tables give back that batch and list, and its checksums are those of the snapshot's pages.
-- An undamaged image of any kind is never accepted as a snapshot. One that's damaged or cut short may be.
+- A file that begins with the eight bytes that mark an image is never packed, whatever follows, and no other file is refused for being an image.
 
 **Reading an image or a trace**
 - An undamaged image of any size and kind opens unless the system fails to read it. It has the batch and the list that it was packed with. Each page that's read from it is the snapshot's, and none is ever called damaged.

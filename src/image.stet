@@ -199,16 +199,16 @@ pub fn count_pages(snapshot: io.File) -> PageCount {
   }
 
   if snapshot.stat().kind is not :file { fail Problem.not_a_file }
+  if is_image(snapshot) { fail Problem.already_packed }
   size = snapshot.size()
   if size % page_size != 0 { fail Problem.partial_page }
-  if is_image(snapshot) { fail Problem.already_packed }
   PageCount.of(size / page_size) else fail Problem.too_large
 }
 
-// Memory can begin with any bytes, even an image's, so the size and the checksum have to fit too.
+// This goes by the magic alone, since all the rest may be damaged or missing.
 fn is_image(file: io.File) -> Bool {
-  _ = read_head(file) catch Problem(_) { return false }
-  true
+  magic = file.read_exact(0, checksum_at) else return false
+  Format.all.any(known => magic == known.magic)
 }
 
 // Passes the image to `add`, a piece at a time. The result is all of those pieces, for proofs.
@@ -220,8 +220,11 @@ pub fn write(snapshot: io.File, plan: Plan, add: fn([u8]) fails io.Error) -> Pro
     }
   }
 
-  // The pages were counted before the traces were read, which may have been a while ago.
-  if snapshot.size() != plan.page_count() * page_size { fail snapshot.error(:changed) }
+  // The snapshot was checked before the traces were read, which may have been a while ago.
+  if snapshot.size() != plan.page_count() * page_size or is_image(snapshot) {
+    fail snapshot.error(:changed)
+  }
+
   var written: ProofOnly<List<u8>> = proof_only([])
   put(encode_head(plan), edit written, add)
   spec head = written

@@ -138,11 +138,16 @@ test "a snapshot has whole pages" {
   expect count_pages(file_of("abc")) fails Problem.partial_page
 }
 
+test "a file that begins with a magic isn't a snapshot, whatever follows" (rest: List<u8>) {
+  var bytes = concat([each("LAZYIMG1", "LAZYIMG2", "LAZYWARM"), rest])
+  if each(true, false) { bytes.grow_to(bytes.size.round_up(page_size), 0) }
+  expect count_pages(file_of(bytes)) fails Problem.already_packed
+}
+
 test "memory that only resembles an image is still a snapshot" (in_batch: List<Bool>) {
   image = packed(in_batch)
   pages = image.size / page_size
-  expect count_pages(file_of(image + sample_snapshot(1))) == pages + 1
   expect count_pages(file_of(sample_snapshot(1) + image)) == pages + 1
-  magic = each(Format.all).magic
-  expect count_pages(file_of(concat([magic, sample_snapshot(pages)[magic.size..]]))) == pages
+  start = each("LAZYIMG3", "LAZYWARN", "lAZYIMG2")
+  expect count_pages(file_of(concat([start, image[start.size..]]))) == pages
 }

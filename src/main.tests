@@ -95,11 +95,12 @@ fn pack_image() {
   expect run_command("pack snap a b -o image --budget 8K").exit_code == 0
 }
 
+const not_a_snapshot = "this is an image made by `pack`, and not a snapshot"
+
 test "an image isn't packed again as if it were a snapshot" with scenarios {
   with_tool(() => {
     pack_image()
-    expect run_command("pack image a -o again")
-      == refusal(1, "image: this is an image made by `pack`, and not a snapshot")
+    expect run_command("pack image a -o again") == refusal(1, "image: {not_a_snapshot}")
     expect read_file_bytes("again") is none
   })
 }
@@ -137,12 +138,9 @@ test "an image without checksums restores with a warning, and isn't a snapshot" 
     var expected = lettered_snapshot("abcdef")
     expected[0x1000..0x1002].copy_from([1, 2])
     expect read_file_bytes("memory") == expected
-    expect run_command("pack old c --out image")
-      == refusal(1, "old: this is an image made by `pack`, and not a snapshot")
+    expect run_command("pack old c --out image") == refusal(1, "old: {not_a_snapshot}")
   })
 }
-
-const not_a_snapshot = "this is an image made by `pack`, and not a snapshot"
 
 test "a broken image isn't packed as if it were memory" with scenarios {
   with_tool(() => {
@@ -231,8 +229,7 @@ test "the warm list follows the batch in ranked order, and its image isn't a sna
     pack_warm_image()
     expect read_file_bytes("image") is some(bytes)
       and bytes[4096..13 * 4096] == lettered_snapshot("cjfglabdehik")
-    expect run_command("pack image a -o again")
-      == refusal(1, "image: this is an image made by `pack`, and not a snapshot")
+    expect run_command("pack image a -o again") == refusal(1, "image: {not_a_snapshot}")
   })
 }
 
@@ -779,7 +776,7 @@ test "whatever fails, the image is the old one or the new one" with scenarios {
   })
 }
 
-const most_file_operations = 40
+const most_file_operations = 45
 
 fn backdate(name: Str) {
   long_ago = system.FileTime.from_seconds(1)
