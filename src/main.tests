@@ -1129,3 +1129,44 @@ test "two commands at once act as if one ran after the other" (
     check_concurrent(first.arguments, second.arguments)
   })
 }
+
+// Each command that saves a file, which is named out here.
+table Saver | arguments: Str {
+  packing   | "pack snap a -o out"
+  restoring | "restore image a -o out"
+}
+
+fn chmod(path: Path, mode: Int) {
+  main_host().run_function(() => file_details.chmod(path, mode))
+}
+
+// Returns the names of the hidden files in a folder.
+fn hidden_in(folder: Path) -> List<Text> {
+  main_host().run_function(() => io.list_names(folder)).filter(name => name.starts_with("."))
+}
+
+fn size_of(path: Path) -> Int? { main_host().run_function(() => io.stat(path)?.size) }
+
+test "a chmod while the output is being written isn't undone" with scenarios {
+  command = each(Saver.all).arguments
+  with_tool(() => {
+    pack_image()
+    write_file("out", "as it was")
+    chmod("out", 0o644)
+    (ended, was_writing) = sim.pause_at_file_operation(
+      each(1..=most_file_operations),
+      1m,
+      () => run_command(command),
+      _ => {
+        is_writing = hidden_in(".").any(name => size_of("./{name}") == 0)
+        if is_writing { chmod("out", 0o600) }
+        is_writing
+      },
+    )
+
+    if was_writing == true {
+      expect mode_of("out") == 0o600
+      expect ended.exit_code == if read_file("out") == "as it was" { 2 } else { 0 }
+    }
+  })
+}
