@@ -776,7 +776,7 @@ test "whatever fails, the image is the old one or the new one" with scenarios {
   })
 }
 
-const most_file_operations = 45
+const most_file_operations = 65
 
 fn backdate(name: Str) {
   long_ago = system.FileTime.from_seconds(1)
@@ -1167,6 +1167,80 @@ test "a chmod while the output is being written isn't undone" with scenarios {
     if was_writing == true {
       expect mode_of("out") == 0o600
       expect ended.exit_code == if read_file("out") == "as it was" { 2 } else { 0 }
+    }
+  })
+}
+
+// Returns the mode, the owner and the group. The simulated disk has no ACLs, so see test/saves.py.
+fn access_to(path: Path) -> (Int, Int, Int)? {
+  found = try main_host().run_function(() => file_details.metadata(path, follow: true))
+  (found.mode, found.user, found.group)
+}
+
+type AccessChange = mode(Int) | owner | group | replaced | created
+
+fn AccessChange.apply(self, path: Path) {
+  main_host().run_function(() => match self {
+    :mode(bits) => file_details.chmod(path, bits)
+    :owner => file_details.chown(path, 7, none)
+    :group => file_details.chown(path, none, 7)
+    :replaced | :created => {
+      io.save("spare", "as it was")
+      file_details.chmod("spare", 0o640)
+      io.rename("spare", path)
+    }
+  })
+}
+
+fn count_file_operations(command: Str) -> Int {
+  so_far = sim.file_operations()
+  expect run_command(command).exit_code == 0
+  sim.file_operations() - so_far
+}
+
+// How many of a command's file operations come after it last looks at the old output's mode. They
+// write none of the new one's bytes.
+const last_moments = 7
+
+test "a save never undoes a change to who may use the output, before its last moments"
+    with scenarios {
+  command = each(Saver.all).arguments
+  change: AccessChange = each(:mode(0o600), :mode(0o664), :owner, :group, :replaced, :created)
+  is_link = each(false, true)
+  with_tool(() => {
+    pack_image()
+    path: Path = if is_link { "real" } else { "out" }
+    if is_link {
+      main_host().run_function(() => file_details.make_symlink("real", "out"))
+    }
+
+    if change is not :created { main_host().run_function(() => io.save(path, "")) }
+    operations = count_file_operations(command)
+    for nth in 1..=operations - last_moments {
+      main_host().run_function(() => {
+        io.remove(path)
+        if change is not :created {
+          io.save(path, "as it was")
+          file_details.chmod(path, 0o644)
+        }
+      })
+
+      (ended, wanted) = sim.pause_at_file_operation(
+        nth,
+        1m,
+        () => run_command(command),
+        _ => {
+          change.apply(path)
+          access_to(path)
+        },
+      )
+
+      expect wanted == some(access_to(path)) and hidden_in(".").is_empty()
+      if read_file(path.display()) == "as it was" {
+        expect ended == refusal(2, "out: its permissions changed during the save")
+      } else {
+        expect ended.exit_code == 0
+      }
     }
   })
 }
