@@ -49,7 +49,8 @@
 - Damage to the checksums is refused as a damaged table is, before any page is read. So a copy whose end is missing or zeros gets no page's address in its message.
 - Checksums make an image at most 0.2% and one page larger.
 - `--out` replaces a file that's already there, unless that's one of the inputs.
-- A new image or saved memory can be read only by its owner, as a core dump can. One that replaces a file keeps that file's permissions.
+- A new image or saved memory can be read only by its owner, as a core dump can. One that replaces a file keeps that file's permissions, which are its mode, owner, group and ACL.
+- If those permissions change during the save, the command exits with 2 and leaves the old file. So it does if a file appears at `--out` meanwhile, unless that's the user's own with mode 600, as another save would make it. If the old file is removed meanwhile, the new one has the permissions that it began with.
 - The report is printed after `--out` is saved, so the new file stays if only the printing fails.
 - A command that's killed can leave a hidden, partial file beside `--out`. The next save to that name removes it.
 - A trace's lines end in LF or CR LF, and the last needs neither. So a trace that was cut short is accepted if its last line still makes sense.

@@ -88,7 +88,7 @@ A few starts never touch quite every page of a busy heap, so the batch has gaps,
 | | `--read-size SIZE` | 128K | The most that one background read fetches |
 | | `--read-ahead SIZE` | 0 | The most that a fault fetches after its own page |
 
-The exit code is 1 for a bad snapshot, trace or image, and 2 for a bad command line or a file that can't be read or written, or an input that changes while it's being read. It's 101 if the report can't be printed.
+The exit code is 1 for a bad snapshot, trace or image, and 2 for a bad command line, a file that can't be read or written, an input that changes while it's being read, or an `--out` whose permissions change while it's being saved. It's 101 if the report can't be printed.
 
 ## Files
 
@@ -115,6 +115,7 @@ On 2 GiB and eight traces of half a million lines each, `pack` took 1.3 s and 21
 - `restore` may need as much memory as the snapshot, even without `--out`.
 - `pack` knows an image by its first eight bytes, which are `LAZYIMG1`, `LAZYIMG2` or `LAZYWARM`. So real memory that begins so can't be packed, and an image that has lost those bytes isn't recognized.
 - A change to a snapshot or a trace while it's being read may go unnoticed if it keeps the file's size and time, as `cp -p` or a write through `mmap` can. So may one to an image without checksums.
+- A save looks at the old file's permissions once the new one is written and synced, and then renames it. A change in those last moments can still be missed, and is then undone. So can a change to the ACL of a file that you can't read.
 - The checksums are CRCs, which catch accidents. Someone who can write to an image can forge them.
 
 ## What's proved
@@ -159,6 +160,7 @@ It's only tested that reads keep to `--read-size` and `--read-ahead`, how long a
 - The order in which gaps get the spare room, and the numbers of gaps and pages in the `gaps filled` line, which are compared with a plain version.
 - On generated lists, that the warm list's table takes at most 10 bytes a run.
 - By examples: the options' defaults, that an empty warm list or a `--fill-gaps` that fills nothing changes nothing, the time that a long table takes, the rest of both reports, the outputs' permissions, the checksums' size, the restore of an image that has none, and the refusal of bad input.
+- That a change to `--out`'s mode, owner or group, before any of a command's file operations but the last few, is never undone. test/saves.py also changes an ACL.
 - That a kill, a power cut or a failing disk leaves the old output or the new one.
 
 ## What's checked as it runs

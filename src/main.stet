@@ -9,6 +9,7 @@ import ./gaps
 import ./image
 import ./inputs { check_unchanged, each_line }
 import ./memory { Memory }
+import ./outputs { PermissionsChanged }
 import ./pages { PageCount, page_size }
 import ./plan { Plan }
 import ./report
@@ -112,7 +113,7 @@ fn pack(snapshot_file: cli.File, traces: [cli.File], options: PackOptions) -> Te
   in_batch = filled.in_batch
   warm = warm_list.choose(tally, in_batch, options.warm.bytes)
   plan = Plan.checked(in_batch, warm) else panic("the list has each page once, and not the batch's")
-  io.save_with(options.out.path(), add => {
+  outputs.save(options.out.path(), add => {
     _ = snapshot.fail_if_changed(() => image.write(snapshot, plan, add))
   })
 
@@ -186,7 +187,7 @@ fn replay(image_file: cli.File, trace_file: cli.File, options: RestoreOptions) -
 }
 
 fn save_memory(memory: Memory, path: Path) {
-  io.save_with(path, add => {
+  outputs.save(path, add => {
     for page in 0..memory.pages.size { add(memory.read(page)) }
   })
 }
@@ -241,6 +242,9 @@ fn main() -> u8 {
     return match failure {
       BadInput(bad) => report_error(1, "{bad.place}: {bad.message}")
       OutputIsInput(_) => report_error(2, "--out is one of the inputs")
+      PermissionsChanged(out) => {
+        report_error(2, "{out.name}: its permissions changed during the save")
+      }
       io.Error(e) => report_error(2, e.unquoted())
     }
   }

@@ -1244,3 +1244,24 @@ test "a save never undoes a change to who may use the output, before its last mo
     }
   })
 }
+
+test "two saves can create the same output at once" with scenarios {
+  with_tool(() => {
+    pack_image()
+    check_concurrent(each(Saver.all).arguments, "pack snap b -o out")
+  })
+}
+
+test "an output that's removed during a save is saved all the same" with scenarios {
+  with_tool(() => {
+    write_file("out", "as it was")
+    (ended, _) = sim.pause_at_file_operation(
+      each(1..=most_file_operations),
+      1m,
+      () => run_command("pack snap a -o out"),
+      _ => if read_file("out") == "as it was" { scenarios.remove_file("out") },
+    )
+
+    expect ended.exit_code == 0 and size_of("out") == 10 * 4096
+  })
+}
