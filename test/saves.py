@@ -87,3 +87,17 @@ for command in PACK, RESTORE:
         assert os.stat("out").st_mode == changed.st_mode
         assert all(os.getxattr("out", name) == value for name, value in attributes.items())
         os.remove("out")
+
+
+def kill(process):
+    process.kill()
+    process.communicate()
+
+
+# A command is killed while another is saving to the same name.
+for command in PACK, RESTORE:
+    first = stop_while_writing(command, "out")
+    kill(stop_while_writing(command, "out"))
+    assert finish(first) == (0, "")
+    assert finish(start(command, "out")) == (0, "")
+    assert not hidden_in("."), hidden_in(".")
