@@ -1265,3 +1265,54 @@ test "an output that's removed during a save is saved all the same" with scenari
     expect ended.exit_code == 0 and size_of("out") == 10 * 4096
   })
 }
+
+// Runs `scene` while this many other saves to out are under way. Each of those has to succeed.
+fn while_saving(count: Int, scene: fn()) {
+  if count == 0 { return scene() }
+  main_host().run_function(() => io.save_with("out", add => {
+    add("another save's")
+    while_saving(count - 1, scene)
+  }))
+}
+
+type FewSaves = Int where 0 <= it <= 3
+type FileOperation = Int where 1 <= it <= most_file_operations
+data Kill { saver: Saver, at: FileOperation, other_saves: FewSaves }
+type Kills = List<Kill> where it.size <= 4
+
+fn Kill.carry_out(self) {
+  while_saving(@other_saves, () => {
+    _ = sim.pause_at_file_operation(
+      @at,
+      1m,
+      () => scenarios.start_command(@saver.arguments).wait_for_exit(1m),
+      caller => sim.kill(caller),
+    )
+  })
+}
+
+// A user's own files, in order, whose names are like a leftover's.
+const lookalikes: List<Text> = [
+  ".out",
+  ".out.19f79b1921bbcfff-2.saving~.kept",
+  ".out.old.0123456789abcdef.saving~",
+  ".out.saving~",
+]
+
+test "a save clears what any killed commands left, and touches nothing else" (
+  kills: Kills,
+  last: Saver,
+  other_saves: FewSaves,
+) with scenarios {
+  with_tool(() => {
+    pack_image()
+    for name in lookalikes { write_file(name, "mine") }
+    for kill in kills { kill.carry_out() }
+    while_saving(other_saves, () => {
+      ended = run_command(last.arguments)
+      expect ended.exit_code == 0 and ended.stderr == ""
+    })
+
+    expect hidden_in(".") == lookalikes and lookalikes.all(name => read_file(name) == "mine")
+  })
+}

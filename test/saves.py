@@ -94,10 +94,28 @@ def kill(process):
     process.communicate()
 
 
-# A command is killed while another is saving to the same name.
-for command in PACK, RESTORE:
-    first = stop_while_writing(command, "out")
-    kill(stop_while_writing(command, "out"))
+# Commands are killed while another is saving to the same name, and a third goes on saving. The
+# longest names are cut short in a hidden file's.
+os.mkdir("far")
+os.symlink("far/linked", "link")
+for command, out in [
+    (PACK, "out"),
+    (RESTORE, "out"),
+    (PACK, os.path.abspath("far/out")),
+    (PACK, "link"),
+    (PACK, "é" * 127),
+    (PACK, os.fsdecode(b"not-utf8-\xff")),
+]:
+    folder = os.path.dirname(os.path.realpath(out))
+    first, *doomed = [stop_while_writing(command, out) for _ in range(3)]
+    others = hidden_in(folder)
+    running = stop_while_writing(command, out)
+    its_file = hidden_in(folder) - others
     assert finish(first) == (0, "")
-    assert finish(start(command, "out")) == (0, "")
-    assert not hidden_in("."), hidden_in(".")
+    for process in doomed:
+        kill(process)
+
+    assert finish(start(command, out)) == (0, "")
+    assert hidden_in(folder) == its_file, hidden_in(folder)
+    assert finish(running) == (0, "") and not hidden_in(folder)
+    os.remove(os.path.realpath(out))
