@@ -15,6 +15,7 @@
 9. The warm list fits its size, and no page is left out while there's room, or left out or stored later for one that ranks below it.
 10. No gap is filled in part, and none that's larger than `--fill-gaps` is filled at all.
 11. No file that begins as an image does is ever packed.
+12. Clearing leftovers never removes a file of mine or spoils another save.
 
 ## Other rules
 - A start needs a page if it reads or writes it before releasing it. It counts once, however often it does.
@@ -52,6 +53,6 @@
 - A new image or saved memory can be read only by its owner, as a core dump can. One that replaces a file keeps that file's permissions, which are its mode, owner, group and ACL.
 - If those permissions change during the save, the command exits with 2 and leaves the old file. So it does if a file appears at `--out` meanwhile, unless that's the user's own with mode 600, as another save would make it. If the old file is removed meanwhile, the new one has the permissions that it began with.
 - The report is printed after `--out` is saved, so the new file stays if only the printing fails.
-- A command that's killed can leave a hidden, partial file beside `--out`. The next save to that name removes it.
+- A command that's killed can leave a hidden, partial file beside `--out`. A save that succeeds removes all of that name's leftovers from commands that were killed before it began, and no other name's. If `--out` is a link, they're beside the file that it leads to. One that can't be removed stays, and the save still succeeds.
 - A trace's lines end in LF or CR LF, and the last needs neither. So a trace that was cut short is accepted if its last line still makes sense.
 - A CR makes its line a bad one, even in a comment, unless it comes just before an LF or is the trace's last byte. Lines are counted by LFs.

@@ -116,6 +116,7 @@ On 2 GiB and eight traces of half a million lines each, `pack` took 1.3 s and 21
 - `pack` knows an image by its first eight bytes, which are `LAZYIMG1`, `LAZYIMG2` or `LAZYWARM`. So real memory that begins so can't be packed, and an image that has lost those bytes isn't recognized.
 - A change to a snapshot or a trace while it's being read may go unnoticed if it keeps the file's size and time, as `cp -p` or a write through `mmap` can. So may one to an image without checksums.
 - A save looks at the old file's permissions once the new one is written and synced, and then renames it. A change in those last moments can still be missed, and is then undone. So can a change to the ACL of a file that you can't read.
+- A command that's killed can leave a hidden file beside `--out`, such as `.image.KEY.saving~`, with part of the memory in it. The next save to that name removes it, unless you can't list the folder or write to that file, or the disk has no locks.
 - The checksums are CRCs, which catch accidents. Someone who can write to an image can forge them.
 
 ## What's proved
@@ -161,6 +162,7 @@ It's only tested that reads keep to `--read-size` and `--read-ahead`, how long a
 - On generated lists, that the warm list's table takes at most 10 bytes a run.
 - By examples: the options' defaults, that an empty warm list or a `--fill-gaps` that fills nothing changes nothing, the time that a long table takes, the rest of both reports, the outputs' permissions, the checksums' size, the restore of an image that has none, and the refusal of bad input.
 - That a change to `--out`'s mode, owner or group, before any of a command's file operations but the last few, is never undone. test/saves.py also changes an ACL.
+- On generated kills, that a save removes every leftover, and leaves files with similar names and other saves alone. test/saves.py also tries links and odd names.
 - That a kill, a power cut or a failing disk leaves the old output or the new one.
 
 ## What's checked as it runs
@@ -168,3 +170,4 @@ It's only tested that reads keep to `--read-size` and `--read-ahead`, how long a
 - That the snapshot, the image or a trace didn't change while it was being read. This goes by the file's size and time. Tests rewrite the file before each of a command's file operations.
 - That each page that's read matches its checksum, if the image has them.
 - That the process never reads or writes a page that's still missing, which would be a panic.
+- That nothing is written or removed but `--out` and the hidden files of saves to it, which is the limit in package.stet.

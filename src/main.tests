@@ -1192,15 +1192,9 @@ fn AccessChange.apply(self, path: Path) {
   })
 }
 
-fn count_file_operations(command: Str) -> Int {
-  so_far = sim.file_operations()
-  expect run_command(command).exit_code == 0
-  sim.file_operations() - so_far
-}
-
-// How many of a command's file operations come after it last looks at the old output's mode. They
-// write none of the new one's bytes.
-const last_moments = 7
+// How many of a command's file operations come after it last looks at the old output's mode, up to
+// the rename. They write none of the new one's bytes.
+const last_moments = 4
 
 test "a save never undoes a change to who may use the output, before its last moments"
     with scenarios {
@@ -1214,9 +1208,8 @@ test "a save never undoes a change to who may use the output, before its last mo
       main_host().run_function(() => file_details.make_symlink("real", "out"))
     }
 
-    if change is not :created { main_host().run_function(() => io.save(path, "")) }
-    operations = count_file_operations(command)
-    for nth in 1..=operations - last_moments {
+    var missed = 0
+    for nth in 1..=most_file_operations {
       main_host().run_function(() => {
         io.remove(path)
         if change is not :created {
@@ -1225,23 +1218,29 @@ test "a save never undoes a change to who may use the output, before its last mo
         }
       })
 
-      (ended, wanted) = sim.pause_at_file_operation(
+      (ended, seen) = sim.pause_at_file_operation(
         nth,
         1m,
         () => run_command(command),
         _ => {
+          is_saved = size_of(path) is some(size) and size >= 4096
           change.apply(path)
-          access_to(path)
+          (is_saved, access_to(path))
         },
       )
 
-      expect wanted == some(access_to(path)) and hidden_in(".").is_empty()
+      (is_saved, wanted) = seen else panic("a command goes on after its rename")
+      if is_saved { return }
+      if missed > 0 or access_to(path) != wanted { missed += 1 }
+      expect missed <= last_moments and hidden_in(".").is_empty()
       if read_file(path.display()) == "as it was" {
         expect ended == refusal(2, "out: its permissions changed during the save")
       } else {
         expect ended.exit_code == 0
       }
     }
+
+    panic("an operation was left out")
   })
 }
 
@@ -1314,5 +1313,55 @@ test "a save clears what any killed commands left, and touches nothing else" (
     })
 
     expect hidden_in(".") == lookalikes and lookalikes.all(name => read_file(name) == "mine")
+  })
+}
+
+// The name of the hidden file that a save to out has while this many others are under way.
+fn leftover_name(others: Int) -> Text { ".out.19f79b1921bbcfff-{others + 1}.saving~" }
+
+test "what a save can't or mustn't remove stays, and doesn't stop it" with scenarios {
+  with_tool(() => {
+    wrong_key = ".out.0123456789abcdef.saving~"
+    write_file(wrong_key, "mine")
+    write_file("{leftover_name(1)}/inside", "mine")
+    main_host().run_function(() => file_details.make_symlink("a", "./{leftover_name(2)}"))
+    for others in [3, 4] { write_file(leftover_name(others), "left") }
+    main_host().run_function(() => {
+      file_details.set_metadata(io.Folder.open_to_edit("."), leftover_name(3), mode: 0)
+    })
+
+    expect run_command("pack snap a -o out").exit_code == 0
+    expect hidden_in(".") == [wrong_key, leftover_name(1), leftover_name(2), leftover_name(3)]
+    expect read_file("a") == first_start
+  })
+}
+
+test "a save succeeds in a folder that can't be listed" with scenarios {
+  with_tool(() => {
+    main_host().run_function(() => file_details.make_folder("drop", 0o300))
+    expect run_command("pack snap a -o drop/out").exit_code == 0
+  })
+}
+
+test "a save can use the space that a leftover took" with scenarios {
+  with_tool(() => {
+    write_file(leftover_name(1), sample_snapshot(20))
+    main_host().edit_disk(disk => { disk.free_bytes = 0 })
+    expect run_command("pack snap a -o out").exit_code == 0
+  })
+}
+
+test "saves that clear leftovers at the same time all succeed" with scenarios {
+  with_tool(() => {
+    pack_image()
+    for others in [1, 2] { write_file(leftover_name(others), "left") }
+    simulate(only: [], () => {
+      commands = [Saver.packing, :restoring, :packing].map(saver => saver.arguments)
+      for process in commands.map(command => scenarios.start_command(command)) {
+        expect process.wait_for_exit(1h) == 0 and process.stderr() == ""
+      }
+    })
+
+    expect hidden_in(".").is_empty()
   })
 }

@@ -1,9 +1,10 @@
-// Saves an output, without undoing a change to its permissions.
+// Saves an output, without undoing a change to its permissions or leaving hidden files beside it.
 
 import file_changes
 import file_details
 import io
 import unix { FileInfo, Process }
+import ./leftovers
 
 pub data PermissionsChanged { name: Text }
 
@@ -17,6 +18,7 @@ pub fn save(path: Path, fill: fn(fn([u8]) fails io.Error) fails io.Error) {
     return
   }
 
+  leftovers.clear(path)  // The save may need their space.
   at_first = permissions_of(path)
   file_changes.save_by_writer(path, out => {
     check_permissions(path, at_first)  // The new file has only just been given its own.
@@ -24,6 +26,8 @@ pub fn save(path: Path, fill: fn(fn([u8]) fails io.Error) fails io.Error) {
     out.sync()  // This can take as long as the writing, so it comes before the check.
     check_permissions(path, at_first)
   })
+
+  leftovers.clear(path)  // A large command can take a while to die, and has its file until then.
 }
 
 fn check_permissions(path: Path, at_first: Permissions?) {

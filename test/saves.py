@@ -119,3 +119,8 @@ for command, out in [
     assert hidden_in(folder) == its_file, hidden_in(folder)
     assert finish(running) == (0, "") and not hidden_in(folder)
     os.remove(os.path.realpath(out))
+
+# A command that's slow to die still has its file when the next save begins.
+dying, running = [stop_while_writing(PACK, "out") for _ in range(2)]
+kill(dying)
+assert finish(running) == (0, "") and not hidden_in(".")
