@@ -675,6 +675,44 @@ test "an empty snapshot and an empty trace" with scenarios {
   })
 }
 
+test "pack refuses an empty trace, but restore takes it" with scenarios {
+  with_tool(() => {
+    var snapshot = lettered_snapshot("abcd")
+    snapshot[..8].copy_from("LAZYIMG3")
+    write_file("snap", snapshot)
+    write_file("a", "0 read 0x1000 8\n10 read 0x3000 8\n")
+    write_file("idle", "# this start needed nothing\n")
+    write_file("dead", "")
+    expect run_command("pack snap a idle --out image") == CommandResult {
+      stdout: """
+        snapshot       4 pages (16 KiB)
+        needed         2 pages (8 KiB), over 2 starts
+        opening batch  2 pages (8 KiB), with a table of 4 B
+        coverage       100.0% of what those starts needed
+
+        """,
+    }
+
+    expect run_command("pack snap idle dead --out image") == refusal(1, "dead: the trace is empty")
+    expect run_command("restore image dead --bandwidth 4096000") == CommandResult {
+      stdout: """
+                           load first      lazy
+        wait to resume       4.100 ms  3.100 ms
+        wait on faults       0.000 ms  0.000 ms
+        total wait           4.100 ms  3.100 ms
+        first answer at      4.100 ms  3.100 ms
+        last read ends at    4.100 ms  5.200 ms
+
+        The lazy restore saved 1.000 ms, or 24.3% of the wait.
+        faults: 0, and the longest took 0.000 ms
+        late pages dropped: 0
+        checksum of the bytes that the process read: 00000000
+
+        """,
+    }
+  })
+}
+
 test "the most extreme options and times don't overflow" with scenarios {
   with_tool(() => {
     sizes = "--budget {each("0", "8191P")} --warm {each("0", "8191P")}"

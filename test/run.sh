@@ -32,3 +32,16 @@ check_row 1M 8M 128K 45 10.530
 check_row 5M 8M 0 6 10.955
 check_row 5M 0 32K 2 10.478
 check_row 5M 0 1M 2 12.416
+
+# A pipe whose writer died isn't a start, and nor is one that's already been read.
+check_refused() {
+  status=0
+  "$PROGRAM" pack snapshot "$@" --out image > packed 2> refused || status=$?
+  test "$status" = 1
+  grep -Fx 'lazy-restore: /dev/stdin: the trace is empty' refused
+  cmp image kept
+}
+
+cp image kept
+false | check_refused /dev/stdin
+echo '0 read 0 1' | check_refused /dev/stdin /dev/stdin
