@@ -713,6 +713,34 @@ test "pack refuses an empty trace, but restore takes it" with scenarios {
   })
 }
 
+table Recorded    | contents: Str {
+  nothing         | ""
+  blank_line      | "\n"
+  space           | " "
+  byte_order_mark | "\u{feff}"
+  comment         | "#"
+  event           | "0 read 0 1"
+}
+
+type Recordings = List<Recorded> where 1 <= it.size <= 4
+
+test "each trace that has a byte is a start, and one that hasn't leaves the files as they were" (
+  traces: Recordings,
+) with scenarios {
+  with_tool(() => {
+    for i, recorded in traces { write_file("t{i}", recorded.contents) }
+    write_file("image", "as it was")
+    names = List.filled_by(traces.size, i => "t{i}").join(" ")
+    ended = run_command("pack snap {names} -o image")
+    if traces.find(:nothing) is some(i) {
+      expect ended == refusal(1, "t{i}: the trace is empty")
+      expect read_file("image") == "as it was" and hidden_in(".").is_empty()
+    } else {
+      expect ended.exit_code == 0 and ended.stdout.contains("over {traces.size} start")
+    }
+  })
+}
+
 test "the most extreme options and times don't overflow" with scenarios {
   with_tool(() => {
     sizes = "--budget {each("0", "8191P")} --warm {each("0", "8191P")}"
