@@ -20,6 +20,7 @@
 ## Other rules
 - A start needs a page if it reads or writes it before releasing it. It counts once, however often it does.
 - A trace that's named twice is two starts.
+- `pack` refuses a trace of zero bytes, and so a pipe that it has already read, though a named pipe waits for another writer. One of only comments, blank lines or a byte-order mark is a start. `restore` takes an empty trace.
 - While the budget has room, one start is enough to put a page in the batch, unless `--min-starts` asks for more.
 - Among pages that as many starts needed, lower addresses go in the batch first.
 - A gap is a run of pages that the batch leaves out, with a page of the batch just before it and another just after it. One of at most `--fill-gaps` goes in the batch if the budget has room for all of it, whatever `--min-starts` is. It never takes the place of a page that would be in the batch without `--fill-gaps`. A page below `--min-starts` that isn't in a filled gap stays out, even if more starts needed it than a filled gap's pages, since it's left out by that option and not for them.

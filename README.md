@@ -114,6 +114,7 @@ On 2 GiB and eight traces of half a million lines each, `pack` took 1.3 s and 21
 
 - `restore` may need as much memory as the snapshot, even without `--out`.
 - `pack` knows an image by its first eight bytes, which are `LAZYIMG1`, `LAZYIMG2` or `LAZYWARM`. So real memory that begins so can't be packed, and an image that has lost those bytes isn't recognized.
+- `pack` refuses a trace of zero bytes, as from a pipe whose writer died at once. A trace that's cut short anywhere else may go unnoticed.
 - A change to a snapshot or a trace while it's being read may go unnoticed if it keeps the file's size and time, as `cp -p` or a write through `mmap` can. So may one to an image without checksums.
 - A save looks at the old file's permissions once the new one is written and synced, and then renames it. A change in those last moments can still be missed, and is then undone. So can a change to the ACL of a file that you can't read.
 - A command that's killed can leave a hidden file beside `--out`, such as `.image.KEY.saving~`, with part of the memory in it. The next save to that name removes it, unless you can't list the folder or write to that file, or the disk has no locks.
@@ -155,7 +156,7 @@ It's only tested that reads keep to `--read-size` and `--read-ahead`, how long a
 
 - Both commands from end to end: the traces' text, the image's file, the saved memory, and the restore report's table, faults, pages read ahead, late pages and checksum. These are compared with plain versions in src/plain.tests, on generated starts of 12 pages. The plain storage moves a microsecond at a time, and also checks the order of the reads. On 256 MiB, the batch, its filled gaps, the warm list and the memory are compared with Python's.
 - On generated starts, that `restore` names the first flipped, zeroed, misplaced or foreign page that it reads, and that any one changed byte gives a refusal or the right report and memory.
-- On generated traces, that every event counts or the first stray CR's line is named.
+- On generated traces, that every event counts or the first stray CR's line is named, and that `pack` refuses an empty one.
 - That a snapshot of 5 GiB packs and restores. That script, test/huge.sh, needs as much disk and memory.
 - That lower addresses win a tie for the batch, which is compared with a plain sort.
 - The order in which gaps get the spare room, and the numbers of gaps and pages in the `gaps filled` line, which are compared with a plain version.

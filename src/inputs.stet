@@ -6,7 +6,8 @@ const byte_order_mark = "\u{feff}"
 
 // Passes on each line without its LF, but with every CR. `io.Reader.each_line` drops the CR of a
 // CR LF, and then a line that ended in CR CR LF looks like one whose CR was the file's last byte.
-pub fn each_line<E>(file: io.File, handle: fn([u8]) fails E) {
+// Returns how many bytes there were, which a pipe can't tell beforehand.
+pub fn each_line<E>(file: io.File, handle: fn([u8]) fails E) -> Int {
   var reader = file.reader()
   _ = reader.fill(byte_order_mark.size)
   if reader.buffered().starts_with(byte_order_mark) { reader.skip(byte_order_mark.size) }
@@ -22,6 +23,7 @@ pub fn each_line<E>(file: io.File, handle: fn([u8]) fails E) {
   }
 
   if length > 0 { handle(reader.buffered()) }
+  reader.position() + length
 }
 
 // This goes by the file's size and time. A pipe passes, since what it has given can't change.

@@ -128,7 +128,10 @@ fn learn(traces: [cli.File], page_count: PageCount) -> Tally {
   var tally = Tally(page_count)
   for file in traces {
     tally.begin_start()
-    each_event(file, page_count, event => tally.note(event))
+    size = each_event(file, page_count, event => tally.note(event))
+    if size == 0 {
+      fail BadInput { place: "{file}", message: "the trace is empty" }
+    }
   }
 
   tally
@@ -174,7 +177,7 @@ fn replay(image_file: cli.File, trace_file: cli.File, options: RestoreOptions) -
   )
 
   page_count = source.layout.page_count()
-  each_event(trace_file, page_count, event => {
+  _ = each_event(trace_file, page_count, event => {
     restore.apply(event, (slot, edit into) => source.read_slots(slot, edit into))
   })
 
@@ -196,12 +199,12 @@ fn refuse_to_overwrite(inputs: [cli.File], out: cli.File) {
   if inputs.any(input => io.is_same_file(input.path(), out.path())) { fail OutputIsInput {} }
 }
 
-// Reads a trace a line at a time, so that its length doesn't matter.
-fn each_event<E>(file: cli.File, page_count: PageCount, handle: fn(Event) fails E) {
+// Reads a trace a line at a time, so that its length doesn't matter. Returns its size in bytes.
+fn each_event<E>(file: cli.File, page_count: PageCount, handle: fn(Event) fails E) -> Int {
   input = io.open(file.path())
   opened_as = input.stat()
   var parser = trace.Parser(page_count), line_number = 0
-  each_line(input, line => {
+  size = each_line(input, line => {
     line_number += 1
     event = parser.parse(line) catch problem {
       fail BadInput { place: "{file}:{line_number}", message: problem.message }
@@ -214,6 +217,7 @@ fn each_event<E>(file: cli.File, page_count: PageCount, handle: fn(Event) fails 
   }
 
   check_unchanged(input, opened_as)
+  size
 }
 
 fn run(command: Command) -> Text {

@@ -563,7 +563,7 @@ test "both commands match plain versions, from the traces to the report" (
   scenarios.run(main, autostart: false, () => {
     snapshot = sample_snapshot(model_pages)
     write_file("snap", snapshot)
-    for i, start in earlier { write_file("t{i}", plain.trace_of(start)) }
+    for i, start in earlier { write_file("t{i}", "#\n{plain.trace_of(start)}") }
     limits = "--budget {room * 4096 + spare} --min-starts {min_starts}"
     extras = "--fill-gaps {largest_gap * 4096 + spare} --warm {warm_room * 4096 + spare}"
     packed = run_command("pack snap t0 t1 t2 -o image {limits} {extras}").stdout
@@ -669,7 +669,8 @@ test "the report admits it when loading first is quicker" with scenarios {
 test "an empty snapshot and an empty trace" with scenarios {
   with_tool(() => {
     write_file("empty", "")
-    expect run_command("pack empty empty -o image").exit_code == 0
+    write_file("blank", "\n")
+    expect run_command("pack empty blank -o image").exit_code == 0
     expect run_command("restore image empty -o memory --latency 0s").exit_code == 0
     expect read_file_bytes("memory") == []
   })
@@ -914,8 +915,9 @@ test "an image that changes during a restore never gives a mixed memory" with sc
   with_tool(() => {
     pack_image()
     write_file("empty", "")
+    write_file("blank", "\n")
     other = sample_snapshot(8).reversed()
-    next = if each(true, false) { image_of(other, "b") } else { image_of(other[..0x5000], "empty") }
+    next = if each(true, false) { image_of(other, "b") } else { image_of(other[..0x5000], "blank") }
     ended = run_while_rewriting("restore image empty -o memory {slow_storage}", "image", next)
     if ended.exit_code == 0 {
       expect read_file_bytes("memory") is some(bytes)
@@ -986,8 +988,11 @@ test "an image that's replaced as by cp -p never gives a mixed memory" with scen
 fn pack_model(snapshot: [u8], in_batch: [Bool], warm: [Int]) -> List<u8> {
   write_file("snap", snapshot)
   needed = List.filled_by(model_pages, page => page).filter(page => in_batch[page])
-  write_file("earlier", needed.map(page => "0 read {page * 4096} 1\n").join(""))
-  write_file("rare", List.filled_by(warm.size, i => "{i} read {warm[i] * 4096} 1\n").join(""))
+  write_file("earlier", "#\n" + needed.map(page => "0 read {page * 4096} 1\n").join(""))
+  write_file(
+    "rare",
+    "#\n" + List.filled_by(warm.size, i => "{i} read {warm[i] * 4096} 1\n").join(""),
+  )
   command = "pack snap earlier earlier rare --min-starts 2 --warm 1M -o image"
   expect run_command(command).exit_code == 0
   read_file_bytes("image") else panic("it was just packed")
@@ -1150,7 +1155,7 @@ test "whatever ends a trace's lines, every event counts or the first stray CR is
   has_byte_order_mark: Bool,
   lacks_last_byte: Bool,
 ) with scenarios {
-  var text = "", events = ""
+  var text = "", events = "#\n"
   if has_byte_order_mark { text.add("\u{feff}") }
   for page, line in lines {
     if line.has_event {
@@ -1173,6 +1178,8 @@ test "whatever ends a trace's lines, every event counts or the first stray CR is
     got = (run_command(use.arguments), read_file_bytes("out"))
     if stray is some(at) {
       expect got == (refusal(1, "c:{1 + text[..at].count("\n")}: {stray_cr}"), none)
+    } else if text.is_empty() and use is not :replayed {
+      expect got == (refusal(1, "c: the trace is empty"), none)
     } else {
       write_file("c", events)
       expect got.0.exit_code == 0 and got == (run_command(use.arguments), read_file_bytes("out"))
