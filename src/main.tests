@@ -482,6 +482,39 @@ test "filling gaps never takes the batch past its budget" with scenarios {
   })
 }
 
+fn trace_of_pages(pages: [Int]) -> Text { pages.map(page => "0 read {page * 4096} 8\n").join("") }
+
+test "the report counts the small gaps that the budget had no room for" with scenarios {
+  with_gaps(() => {
+    write_file("a", trace_of_pages([0, 4, 6, 8, 10, 1]))
+    write_file("b", trace_of_pages([0, 4, 6, 8, 10, 5, 7, 9]))
+    options = "--min-starts 3 --budget 32K --fill-gaps 12K"
+    expect run_command("pack snap a a b {options} --out image") == CommandResult {
+      stdout: """
+        snapshot       12 pages (48 KiB)
+        needed         9 pages (36 KiB), over 3 starts
+        opening batch  8 pages (32 KiB), with a table of 8 B
+        gaps filled    1, with 3 pages (12 KiB)
+        gaps unfilled  3, with 3 pages (12 KiB), for lack of budget
+        coverage       85.0% of what those starts needed
+
+        """,
+    }
+
+    write_file("c", trace_of_pages([0, 2, 5, 9, 11]))
+    expect run_command("pack snap c --budget 16K --fill-gaps 8K --out image") == CommandResult {
+      stdout: """
+        snapshot       12 pages (48 KiB)
+        needed         5 pages (20 KiB), over 1 start
+        opening batch  4 pages (16 KiB), with a table of 8 B
+        gaps unfilled  2, with 3 pages (12 KiB), for lack of budget
+        coverage       80.0% of what those starts needed
+
+        """,
+    }
+  })
+}
+
 test "a filled gap counts toward the coverage, and isn't in the warm list" with scenarios {
   with_gaps(() => {
     options = "--min-starts 2 --fill-gaps 4K --warm 1M"
