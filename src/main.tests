@@ -609,6 +609,15 @@ test "both commands match plain versions, from the traces to the report" (
       expect packed.contains("gaps filled    {filled.size}, with {added} page")
     }
 
+    // Each small gap is in one line or the other.
+    small = plain.small_gap_sizes(most_needed, largest_gap)
+    if small.size == filled.size {
+      expect not packed.contains("gaps unfilled")
+    } else {
+      left_out = small.sum() - filled.sum(gap => gap.size)
+      expect packed.contains("gaps unfilled  {small.size - filled.size}, with {left_out} page")
+    }
+
     if warm.is_empty() {
       expect not packed.contains("warm list")
     } else {

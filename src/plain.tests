@@ -99,6 +99,14 @@ pub fn choose_gaps(needed_by: [Int], chosen: [Int], largest: Size, room: Size) -
   }
 }
 
+// Returns the size of each gap of at most `largest` pages that a batch of these pages has.
+pub fn small_gap_sizes(chosen: [Int], largest: Size) -> List<Int> {
+  chosen.filter_map(page => {
+    next = try chosen.filter(other => other > page).min()
+    if 1 <= next - page - 1 <= largest { next - page - 1 } else { none }
+  })
+}
+
 // Returns the times at which the starts first need a page, for those that do.
 fn need_times(starts: [List<Step>], page: Int) -> List<Int> {
   starts.filter_map(steps => {

@@ -16,8 +16,9 @@ rng = random.Random(1)
 
 def run(*arguments):
     began = time.monotonic()
-    subprocess.run([os.environ["PROGRAM"], *arguments], check=True)
-    print(f"{arguments[0]} took {time.monotonic() - began:.2f} s\n", flush=True)
+    report = subprocess.check_output([os.environ["PROGRAM"], *arguments], text=True)
+    print(f"{report}{arguments[0]} took {time.monotonic() - began:.2f} s\n", flush=True)
+    return report
 
 
 def make_start(name, hot_pages):
@@ -67,7 +68,7 @@ run("pack", "snapshot", *traces, "--out", "warm-image", *sizes)
 # This budget has room for only some of the gaps.
 filled_room = len(hot_pages) * 5 // 4
 sizes = ["--budget", str(filled_room * PAGE), "--fill-gaps", str(8 * PAGE)]
-run("pack", "snapshot", *traces, "--out", "filled-image", "--min-starts", "2", *sizes)
+report = run("pack", "snapshot", *traces, "--out", "filled-image", "--min-starts", "2", *sizes)
 os.remove("snapshot")
 
 ranked = sorted(needed_by, key=lambda page: (-needed_by[page], page))
@@ -76,9 +77,15 @@ filled = sorted(page for page in ranked if needed_by[page] >= 2)
 gaps = [range(low + 1, high) for low, high in zip(filled, filled[1:]) if 1 <= high - low - 1 <= 8]
 assert len(filled) < filled_room < len(filled) + sum(map(len, gaps))
 gaps.sort(key=lambda gap: (-max(needed_by[p] for p in gap), -min(needed_by[p] for p in gap)))
+unfilled = []
 for gap in gaps:
     if len(filled) + len(gap) <= filled_room:
         filled += gap
+    else:
+        unfilled.append(len(gap))
+
+assert f"gaps filled    {len(gaps) - len(unfilled):,}, with" in report
+assert f"gaps unfilled  {len(unfilled):,}, with {sum(unfilled):,} pages" in report
 
 first_pages = {
     "image": sorted(ranked[:room]),
