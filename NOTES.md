@@ -16,6 +16,7 @@
 10. No gap is filled in part, and none that's larger than `--fill-gaps` is filled at all.
 11. No file that begins as an image does is ever packed.
 12. Clearing leftovers never removes a file of mine or spoils another save.
+13. Every gap of at most `--fill-gaps` is reported once, as filled or unfilled.
 
 ## Other rules
 - A start needs a page if it reads or writes it before releasing it. It counts once, however often it does.
@@ -25,7 +26,7 @@
 - Among pages that as many starts needed, lower addresses go in the batch first.
 - A gap is a run of pages that the batch leaves out, with a page of the batch just before it and another just after it. One of at most `--fill-gaps` goes in the batch if the budget has room for all of it, whatever `--min-starts` is. It never takes the place of a page that would be in the batch without `--fill-gaps`. A page below `--min-starts` that isn't in a filled gap stays out, even if more starts needed it than a filled gap's pages, since it's left out by that option and not for them.
 - If the spare room won't hold all of those gaps, they rank by how many starts needed their most needed page, then their least needed page, and then by the lower address. One that doesn't fit is passed over, and the next is tried.
-- A filled gap's pages are like the batch's others, so they aren't in the warm list. The report's `opening batch` and `coverage` lines count them, and its `needed` line doesn't change. It has a `gaps filled` line only if one was.
+- A filled gap's pages are like the batch's others, so they aren't in the warm list. The report's `opening batch` and `coverage` lines count them, and its `needed` line doesn't change. It has a `gaps filled` line only if one was, and a `gaps unfilled` line only if one of at most `--fill-gaps` stayed open.
 - The warm list takes pages that some start needed and that aren't in the batch, whatever `--budget` and `--min-starts` are. Those that more starts needed rank first, then those with the earliest need in any of those starts, and then the lower addresses. A use of a page that the start has released isn't a need, however early it is.
 - An image stores the batch in address order, the warm list in ranked order, and the other pages in address order. An empty list gives the same image and report as no `--warm`.
 - The list's table takes at most 10 bytes for each run of neighboring pages. A run is pages that follow each other in the list, and whose addresses go up, or down, a page at a time. The report's table size is the batch's alone.

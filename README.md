@@ -71,7 +71,9 @@ A few starts never touch quite every page of a busy heap, so the batch has gaps,
     opening batch  7 pages (28 KiB), with a table of 4 B
     gaps filled    2, with 3 pages (12 KiB)
 
-**The batch still fits `--budget`.** Gaps only get the room that's spare, so if the needed pages use it all, none is filled until you raise it. A gap is filled whole or not at all. If there's room for only some, those with the most needed pages go first, and then those at lower addresses.
+**The batch still fits `--budget`.** Gaps only get the room that's spare, so if the needed pages use it all, none is filled until you raise it. A gap is filled whole or not at all. If there's room for only some, those with the most needed pages go first, and then those at lower addresses. The report counts the gaps of at most SIZE that stay open:
+
+    gaps unfilled  2, with 3 pages (12 KiB), for lack of budget
 
 ## Options
 
@@ -131,6 +133,7 @@ They cover the logic, and not what goes in and out of it. So it's only tested th
 - The batch fits `--budget`, even with its gaps filled.
 - Before its gaps are filled, the batch has no page below `--min-starts`. No other page is left out while there's room, or for one that fewer starts needed.
 - Filling takes no page out of the batch, and adds only whole gaps of at most `--fill-gaps`. Such a gap is left open only if it's larger than the room that the budget has left. Which gaps get the room when it won't hold them all is only tested.
+- Each gap of at most `--fill-gaps` is counted once, as filled or unfilled, and so are its pages. No larger gap is counted.
 - The warm list fits `--warm`, and has only pages that some start needed and that aren't in the batch. It has the highest ranked of those, in order, and as many as fit.
 - An image has each page of the snapshot once: first the batch, then the list in its own order, and then the others in address order. Its tables give back that batch and list, and its checksums are those of the snapshot's pages.
 - A file that begins with the eight bytes that mark an image is never packed, whatever follows, and no other file is refused for being an image.
@@ -159,9 +162,9 @@ It's only tested that reads keep to `--read-size` and `--read-ahead`, how long a
 - On generated traces, that every event counts or the first stray CR's line is named, and that `pack` refuses an empty one.
 - That a snapshot of 5 GiB packs and restores. That script, test/huge.sh, needs as much disk and memory.
 - That lower addresses win a tie for the batch, which is compared with a plain sort.
-- The order in which gaps get the spare room, and the numbers of gaps and pages in the `gaps filled` line, which are compared with a plain version.
+- The order in which gaps get the spare room, and the numbers of gaps and pages in the `gaps filled` and `gaps unfilled` lines, which are compared with a plain version.
 - On generated lists, that the warm list's table takes at most 10 bytes a run.
-- By examples: the options' defaults, that an empty warm list or a `--fill-gaps` that fills nothing changes nothing, the time that a long table takes, the rest of both reports, the outputs' permissions, the checksums' size, the restore of an image that has none, and the refusal of bad input.
+- By examples: the options' defaults, that an empty warm list changes nothing, that a `--fill-gaps` that fills nothing gives the same image, the time that a long table takes, the rest of both reports, the outputs' permissions, the checksums' size, the restore of an image that has none, and the refusal of bad input.
 - That a change to `--out`'s mode, owner or group, before any of a command's file operations but the last few, is never undone. test/saves.py also changes an ACL.
 - On generated kills, that a save removes every leftover, and leaves files with similar names and other saves alone. test/saves.py also tries links and odd names.
 - That a kill, a power cut or a failing disk leaves the old output or the new one.

@@ -5,8 +5,13 @@ import ./pages { page_size }
 // A gap's pages, from `first` up to `end`.
 data Gap { first: Size, end: Size }
 
-// A batch, and how many gaps and pages were added to it.
-pub data Filled { in_batch: List<Bool>, gaps: Int = 0, pages: Int = 0 }
+pub data Filled {
+  in_batch: List<Bool>,
+  gaps: Int = 0,  // How many were added to the batch.
+  pages: Int = 0,
+  unfilled_gaps: Int = 0,  // How many were small enough, but the budget had no room for.
+  unfilled_pages: Int = 0,
+}
 
 // Whether the batch leaves out the pages from `first` up to `end`, and has those on either side.
 spec fn is_gap(in_batch: [Bool], first: Int, end: Int) -> Bool {
@@ -47,6 +52,12 @@ pub fn fill(in_batch: [Bool], needed_by: [u32], largest: Int, budget: Int) -> Fi
   claim result.pages == 0 or result.in_batch.count(is_chosen => is_chosen) * page_size <= budget
   claim if largest < page_size { result.in_batch == in_batch }
 
+  // Each gap that's small enough is counted once, as what became of it, and no other gap is.
+  spec small = find_gaps(in_batch, largest / page_size)
+  claim result.gaps == small.count(gap => result.in_batch[gap.first])
+  claim result.gaps + result.unfilled_gaps == small.size
+  claim result.pages + result.unfilled_pages == small.sum(gap => gap.end - gap.first)
+
   var filled = Filled { in_batch: copy in_batch }
   if largest < page_size { return filled }
   spare = budget / page_size - in_batch.count(is_chosen => is_chosen)
@@ -57,6 +68,9 @@ pub fn fill(in_batch: [Bool], needed_by: [u32], largest: Int, budget: Int) -> Fi
     invariant filled.pages == 0 or 0 < filled.pages <= spare
     invariant filled.in_batch.count(is_chosen => is_chosen)
       == in_batch.count(is_chosen => is_chosen) + filled.pages
+    invariant filled.gaps == ranked[..done].count(tried => filled.in_batch[tried.first])
+    invariant filled.pages + filled.unfilled_pages
+      == ranked[..done].sum(tried => tried.end - tried.first)
     invariant every page in 0..in_batch.size {
       if filled.in_batch[page] != in_batch[page] {
         filled.in_batch[page] and any i in 0..done { ranked[i].first <= page < ranked[i].end }
@@ -72,7 +86,13 @@ pub fn fill(in_batch: [Bool], needed_by: [u32], largest: Int, budget: Int) -> Fi
           or filled.pages + ranked[i].end - ranked[i].first > spare)
     }
 
-    if filled.pages + gap.end - gap.first > spare { continue }
+    if filled.pages + gap.end - gap.first > spare {
+      filled.unfilled_gaps += 1
+      filled.unfilled_pages += gap.end - gap.first
+      continue
+    }
+
+    prove every page in gap.first..gap.end { not filled.in_batch[page] }
     filled.in_batch[gap.first..gap.end].fill(true)
     filled.gaps += 1
     filled.pages += gap.end - gap.first

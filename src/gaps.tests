@@ -51,10 +51,13 @@ test "filling matches a plain version" (
   chosen = List.filled_by(model_pages, page => page).filter(page => in_batch[page])
   added = plain.choose_gaps(counts[..].map(count => Int(count)), chosen, largest, room)
   pages = added.flat_map(gap => copy gap)
+  small = plain.small_gap_sizes(chosen, largest)
   needed_by = counts[..].map(count => u32(count))
   expect fill(in_batch, needed_by, largest * page_size, room * page_size) == Filled {
     in_batch: List.filled_by(model_pages, page => in_batch[page] or pages.has(page)),
     gaps: added.size,
     pages: pages.size,
+    unfilled_gaps: small.size - added.size,
+    unfilled_pages: small.sum() - pages.size,
   }
 }

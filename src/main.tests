@@ -463,11 +463,15 @@ test "--fill-gaps is rounded down, and never reaches the batch's outer sides" wi
   })
 }
 
-test "with no gap filled, the report and the image are those of no --fill-gaps" with scenarios {
+test "with no gap filled, the image is that of no --fill-gaps" with scenarios {
   with_gaps(() => {
     options = each("--fill-gaps 0", "--fill-gaps 4095", "--fill-gaps 1G --budget 20479")
-    expect run_command("pack snap a {options} --out one")
-      == gaps_report(["opening batch  4 pages (16 KiB), with a table of 8 B"])
+    var lines: List<Str> = ["opening batch  4 pages (16 KiB), with a table of 8 B"]
+    if options.contains("--budget") {
+      lines.push("gaps unfilled  3, with 6 pages (24 KiB), for lack of budget")
+    }
+
+    expect run_command("pack snap a {options} --out one") == gaps_report(lines)
     expect run_command("pack snap a --out other").exit_code == 0
     expect read_file_bytes("one") == read_file_bytes("other")
   })
@@ -478,6 +482,7 @@ test "filling gaps never takes the batch past its budget" with scenarios {
     expect run_command("pack snap a --fill-gaps 1G --budget 36K --out image") == gaps_report([
       "opening batch  7 pages (28 KiB), with a table of 4 B",
       "gaps filled    2, with 3 pages (12 KiB)",
+      "gaps unfilled  1, with 3 pages (12 KiB), for lack of budget",
     ])
   })
 }

@@ -33,6 +33,11 @@ pub fn of_pack(tally: Tally, plan: Plan, filled: Filled) -> Text {
     lines.push("gaps filled    {filled.gaps.with_commas()}, with {amount(filled.pages)}")
   }
 
+  if filled.unfilled_gaps > 0 {
+    (count, pages) = (filled.unfilled_gaps.with_commas(), amount(filled.unfilled_pages))
+    lines.push("gaps unfilled  {count}, with {pages}, for lack of budget")
+  }
+
   if all_needs > 0 {
     lines.push("coverage       {percent(met_needs, all_needs)} of what those starts needed")
   }
