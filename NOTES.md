@@ -1,12 +1,9 @@
 # Notes
 
-## Open questions
-- May `--fill-gaps` take the batch past `--budget`? Its ticket fills every gap of at most SIZE, and doesn't mention the budget, but SPEC.md and rule 3 say that the batch fits it. So the budget wins: gaps only get the room that's spare, and none is filled if the needed pages use it all. To have them all filled, raise `--budget`.
-
 ## What must always hold
 1. A page that arrives in the background never overwrites one that my process has changed or released.
 2. When my process waits for a page, that page is read before any queued background read.
-3. The opening batch fits my budget, and no page is left out of it for one that fewer starts needed, or while there's room.
+3. The opening batch fits my budget, even with its gaps filled. No page that meets `--min-starts` is left out of it for one that fewer starts needed, or while there's room.
 4. Every page comes back at its own address: with any options, my process reads, and ends up with, the same bytes as if everything had been loaded first.
 5. An image with a damaged table is refused, and a pack that's refused or fails leaves my files as they were.
 6. Whichever one byte of an image with checksums is changed, `restore` either refuses it or gives exactly the right report and memory.

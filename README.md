@@ -114,6 +114,7 @@ On 2 GiB and eight traces of half a million lines each, `pack` took 1.3 s and 21
 
 ## Limits
 
+- `pack`'s memory grows with the snapshot. It was 214 MiB for 32 GiB.
 - `restore` may need as much memory as the snapshot, even without `--out`.
 - `pack` knows an image by its first eight bytes, which are `LAZYIMG1`, `LAZYIMG2` or `LAZYWARM`. So real memory that begins so can't be packed, and an image that has lost those bytes isn't recognized.
 - `pack` refuses a trace of zero bytes, as from a pipe whose writer died at once. A trace that's cut short anywhere else may go unnoticed.
@@ -131,7 +132,7 @@ They cover the logic, and not what goes in and out of it. So it's only tested th
 **Packing**
 - A page counts once for each start that read or wrote it before releasing it.
 - The batch fits `--budget`, even with its gaps filled.
-- Before its gaps are filled, the batch has no page below `--min-starts`. No other page is left out while there's room, or for one that fewer starts needed.
+- Before its gaps are filled, the batch has no page below `--min-starts`. No page that meets `--min-starts` is left out while there's room, or for one that fewer starts needed.
 - Filling takes no page out of the batch, and adds only whole gaps of at most `--fill-gaps`. Such a gap is left open only if it's larger than the room that the budget has left. Which gaps get the room when it won't hold them all is only tested.
 - Each gap of at most `--fill-gaps` is counted once, as filled or unfilled, and so are its pages. No larger gap is counted.
 - The warm list fits `--warm`, and has only pages that some start needed and that aren't in the batch. It has the highest ranked of those, in order, and as many as fit.

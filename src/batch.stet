@@ -130,7 +130,7 @@ fn choose(needed_by: [u32], room: Size, min_starts: MinStarts) -> List<Bool> {
     if result[page] { needed_by[page] >= min_starts }
   }
 
-  // No page is left out for one that fewer starts needed, or while there's room for it.
+  // No page that meets `min_starts` is left out for a less needed one, or while there's room.
   claim every chosen in 0..result.size {
     every other in 0..result.size {
       if result[chosen] and not result[other] { needed_by[chosen] >= needed_by[other] }
