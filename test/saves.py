@@ -1,6 +1,7 @@
 #!/usr/bin/env python3
 # Stops the built program, $PROGRAM, in the middle of its saves, on a real disk and under its real
 # limits. It runs in an empty folder.
+import atexit
 import errno
 import os
 import signal
@@ -16,7 +17,9 @@ ACL = "system.posix_acl_access"
 
 def start(command, out):
     arguments = [os.environ["PROGRAM"], *command, "--out", out]
-    return subprocess.Popen(arguments, stdout=subprocess.DEVNULL, stderr=subprocess.PIPE)
+    process = subprocess.Popen(arguments, stdout=subprocess.DEVNULL, stderr=subprocess.PIPE)
+    atexit.register(process.kill)  # A failed check could leave it stopped.
+    return process
 
 
 def finish(process):
