@@ -10,16 +10,23 @@ import server/scenarios {
 import ./helpers { lettered_snapshot, plan_from, sample_snapshot }
 import ./plain { Ahead, Room, SmallRead, Step, model_pages }
 
-// Both starts need pages 2 and 5, and only one needs page 0 or page 7.
-const first_start = "0 read 0x2000 8\n10 write 0x5000 ff\n20 read 0 1\n"
+// What the machine has at first: a snapshot called snap, and traces called a, b and c.
+data Inputs { snapshot: List<u8>, traces: List<Text> }
 
-const second_start =
-  "# a comment\n0 read 0x5000 8\n5 release 0 0x1000\n9 read 0x2000 8\n9 read 0x7000 1\n"
-
-fn with_tool(scene: fn()) {
-  snapshot = sample_snapshot(8)
-  files: List<(Str, [u8])> = [("snap", snapshot), ("a", first_start), ("b", second_start)]
+fn with_inputs(inputs: Inputs, scene: fn()) {
+  names: [Str; 3] = ["a", "b", "c"]
+  var files: List<(Str, [u8])> = [("snap", inputs.snapshot)]
+  for i, recorded in inputs.traces { files.push((names[i], recorded)) }
   scenarios.run(main, autostart: false, files: files, scene)
+}
+
+// Of eight pages, both starts need 2 and 5, and only one needs 0 or 7.
+const two_starts = Inputs {
+  snapshot: sample_snapshot(8),
+  traces: [
+    "0 read 0x2000 8\n10 write 0x5000 ff\n20 read 0 1\n",
+    "# a comment\n0 read 0x5000 8\n5 release 0 0x1000\n9 read 0x2000 8\n9 read 0x7000 1\n",
+  ],
 }
 
 fn refusal(exit_code: u8, message: Str) -> CommandResult {
@@ -27,7 +34,7 @@ fn refusal(exit_code: u8, message: Str) -> CommandResult {
 }
 
 test "pack puts the most needed pages first" with scenarios {
-  with_tool(() => {
+  with_inputs(two_starts, () => {
     expect run_command("pack snap a b -o image --budget 11K") == CommandResult {
       stdout: """
         snapshot       8 pages (32 KiB)
@@ -47,14 +54,14 @@ test "pack puts the most needed pages first" with scenarios {
 }
 
 test "spare room goes to rare pages, unless --min-starts says otherwise" with scenarios {
-  with_tool(() => {
+  with_inputs(two_starts, () => {
     expect run_command("pack snap a b -o image").stdout.contains("batch  4 pages")
     expect run_command("pack snap a b -o image --min-starts 2").stdout.contains("batch  2 pages")
   })
 }
 
 test "a trace that's named twice is two starts" with scenarios {
-  with_tool(() => {
+  with_inputs(two_starts, () => {
     write_file("snap", lettered_snapshot("abcd"))
     write_file("a", "0 read 0x3000 8\n5 write 0x1000 ff\n")
     write_file("b", "0 read 0x0 1\n")
@@ -71,7 +78,7 @@ test "a trace that's named twice is two starts" with scenarios {
 }
 
 test "pack refuses bad input, and writes nothing" with scenarios {
-  with_tool(() => {
+  with_inputs(two_starts, () => {
     write_file("far", "\n0 read 0x8000 1\n")
     expect run_command("pack snap a far -o image")
       == refusal(1, "far:2: this goes past the end of the snapshot")
@@ -98,7 +105,7 @@ fn pack_image() {
 const not_a_snapshot = "this is an image made by `pack`, and not a snapshot"
 
 test "an image isn't packed again as if it were a snapshot" with scenarios {
-  with_tool(() => {
+  with_inputs(two_starts, () => {
     pack_image()
     expect run_command("pack image a -o again") == refusal(1, "image: {not_a_snapshot}")
     expect read_file_bytes("again") is none
@@ -114,7 +121,7 @@ fn old_image() -> List<u8> {
 }
 
 test "an image without checksums restores with a warning, and isn't a snapshot" with scenarios {
-  with_tool(() => {
+  with_inputs(two_starts, () => {
     write_file("old", old_image())
     write_file("c", "0 read 0xffc 8\n3 write 0x1000 0102\n200 read 0x0 24576\n")
     expect run_command("restore old c -o memory") == CommandResult {
@@ -143,7 +150,7 @@ test "an image without checksums restores with a warning, and isn't a snapshot" 
 }
 
 test "a broken image isn't packed as if it were memory" with scenarios {
-  with_tool(() => {
+  with_inputs(two_starts, () => {
     var damaged = old_image()
     damaged[25] = 2
     var marked = lettered_snapshot("abcd")
@@ -159,7 +166,7 @@ test "a broken image isn't packed as if it were memory" with scenarios {
 // The header and pages 2 and 5 take 4 ms. Pages 0 and 1 are then read until 7 ms, so the fault on
 // page 7 at 4.5 ms ends at 9 ms. Pages 3 and 4 take until 12 ms, and pages 6 and 7 until 15 ms.
 test "restore reports the waits and saves the memory, as worked by hand" with scenarios {
-  with_tool(() => {
+  with_inputs(two_starts, () => {
     pack_image()
     write_file(
       "c",
@@ -190,23 +197,14 @@ test "restore reports the waits and saves the memory, as worked by hand" with sc
   })
 }
 
-// Three starts of twelve pages. All of them need page 2, and two need pages 9, 5 and 6.
-fn with_three_starts(scene: fn()) {
-  snapshot = lettered_snapshot("abcdefghijkl")
-  files: List<(Str, [u8])> = [
-    ("snap", snapshot),
-    (
-      "a",
-      "0 read 0x2000 8\n10 read 0x9000 8\n20 read 0x5ffc 8\n30 release 0x0 4096\n40 read 0x0 8\n",
-    ),
-    (
-      "b",
-      "0 read 0x2010 8\n1 read 0xb000 8\n25 write 0x6000 ff\n26 read 0x5000 8\n90 read 0x9000 8\n",
-    ),
-    ("c", "0 write 0x2000 01\n50 read 0x3000 8\n"),
-  ]
-
-  scenarios.run(main, autostart: false, files: files, scene)
+// Of twelve pages, all three starts need 2, and two of them need 9, 5 and 6.
+const three_starts = Inputs {
+  snapshot: lettered_snapshot("abcdefghijkl"),
+  traces: [
+    "0 read 0x2000 8\n10 read 0x9000 8\n20 read 0x5ffc 8\n30 release 0x0 4096\n40 read 0x0 8\n",
+    "0 read 0x2010 8\n1 read 0xb000 8\n25 write 0x6000 ff\n26 read 0x5000 8\n90 read 0x9000 8\n",
+    "0 write 0x2000 01\n50 read 0x3000 8\n",
+  ],
 }
 
 const report_without_list = """
@@ -225,7 +223,7 @@ fn pack_warm_image() {
 
 test "the warm list follows the batch in ranked order, and its image isn't a snapshot"
     with scenarios {
-  with_three_starts(() => {
+  with_inputs(three_starts, () => {
     pack_warm_image()
     expect read_file_bytes("image") is some(bytes)
       and bytes[4096..13 * 4096] == lettered_snapshot("cjfglabdehik")
@@ -234,7 +232,7 @@ test "the warm list follows the batch in ranked order, and its image isn't a sna
 }
 
 test "--min-starts doesn't limit the warm list" with scenarios {
-  with_three_starts(() => {
+  with_inputs(three_starts, () => {
     expect run_command("pack snap a b c --min-starts 3 --warm 1M --out wide") == CommandResult {
       stdout: "{report_without_list}warm list      5 pages (20 KiB), which brings that to 100.0%\n",
     }
@@ -242,7 +240,7 @@ test "--min-starts doesn't limit the warm list" with scenarios {
 }
 
 test "an empty warm list gives the report and the image of no --warm" with scenarios {
-  with_three_starts(() => {
+  with_inputs(three_starts, () => {
     expect run_command("pack snap a b c --budget 4K --warm 4095 --out image")
       == CommandResult { stdout: report_without_list }
     (budget, warm) = each(("4K", "4095"), ("1M", "1M"))
@@ -253,7 +251,7 @@ test "an empty warm list gives the report and the image of no --warm" with scena
 }
 
 test "a slow start finds the warm list's pages there" with scenarios {
-  with_three_starts(() => {
+  with_inputs(three_starts, () => {
     pack_warm_image()
     write_file(
       "new",
@@ -287,7 +285,7 @@ test "a slow start finds the warm list's pages there" with scenarios {
 }
 
 test "a fault reads ahead through the warm list" with scenarios {
-  with_three_starts(() => {
+  with_inputs(three_starts, () => {
     pack_warm_image()
     write_file(
       "new",
@@ -322,7 +320,7 @@ test "a fault reads ahead through the warm list" with scenarios {
 }
 
 test "reading ahead stops at a released page and at the image's end" with scenarios {
-  with_three_starts(() => {
+  with_inputs(three_starts, () => {
     pack_warm_image()
     write_file(
       "new",
@@ -356,7 +354,7 @@ test "reading ahead stops at a released page and at the image's end" with scenar
 }
 
 test "one event can wait for the pages that its own fault read ahead" with scenarios {
-  with_three_starts(() => {
+  with_inputs(three_starts, () => {
     expect run_command("pack snap a b c --budget 4K --warm 4095 --out image").exit_code == 0
     write_file("span", "0 read 0x5000 16384\n")
     options = "--bandwidth 4096000 --read-size 8K --read-ahead 9K"
@@ -385,7 +383,7 @@ test "one event can wait for the pages that its own fault read ahead" with scena
 
 // At this bandwidth, any read's bytes take one nanosecond.
 test "pages that arrive along with a fault's own cause no more faults" with scenarios {
-  with_three_starts(() => {
+  with_inputs(three_starts, () => {
     expect run_command("pack snap a --budget 0 --out image").exit_code == 0
     write_file("span", "0 read 0x5000 16384\n")
     printed = run_command("restore image span --bandwidth 1P --read-ahead 12K").stdout
@@ -394,19 +392,17 @@ test "pages that arrive along with a fault's own cause no more faults" with scen
   })
 }
 
-// A start that needs pages 1, 3, 6 and 10 of twelve, which leaves gaps of one, two and three pages.
-fn with_gaps(scene: fn()) {
-  snapshot = lettered_snapshot("abcdefghijkl")
-  files: List<(Str, [u8])> = [
-    ("snap", snapshot),
-    ("a", "0 read 0x6000 8\n10 read 0x1000 8\n20 read 0xa000 8\n30 read 0x3000 8\n"),
-    ("b", "0 read 0x8000 8\n10 read 0x2000 8\n"),
-  ]
-
-  scenarios.run(main, autostart: false, files: files, scene)
+// Of twelve pages, start a needs 1, 3, 6 and 10, which leaves gaps of one, two and three pages.
+// Start b needs a page of the first gap and one of the last.
+const scattered_starts = Inputs {
+  snapshot: lettered_snapshot("abcdefghijkl"),
+  traces: [
+    "0 read 0x6000 8\n10 read 0x1000 8\n20 read 0xa000 8\n30 read 0x3000 8\n",
+    "0 read 0x8000 8\n10 read 0x2000 8\n",
+  ],
 }
 
-// The report for that start alone, with these lines about its batch.
+// The report for start a alone, with these lines about its batch.
 fn gaps_report(batch_lines: [Str]) -> CommandResult {
   CommandResult {
     stdout: """
@@ -420,7 +416,7 @@ fn gaps_report(batch_lines: [Str]) -> CommandResult {
 }
 
 test "filled gaps are stored in address order, and the process resumes with them" with scenarios {
-  with_gaps(() => {
+  with_inputs(scattered_starts, () => {
     expect run_command("pack snap a --fill-gaps 8K --out image") == gaps_report([
       "opening batch  7 pages (28 KiB), with a table of 4 B",
       "gaps filled    2, with 3 pages (12 KiB)",
@@ -450,7 +446,7 @@ test "filled gaps are stored in address order, and the process resumes with them
 }
 
 test "--fill-gaps is rounded down, and never reaches the batch's outer sides" with scenarios {
-  with_gaps(() => {
+  with_inputs(scattered_starts, () => {
     expect run_command("pack snap a --fill-gaps 8191 --out image") == gaps_report([
       "opening batch  5 pages (20 KiB), with a table of 6 B",
       "gaps filled    1, with 1 page (4 KiB)",
@@ -464,7 +460,7 @@ test "--fill-gaps is rounded down, and never reaches the batch's outer sides" wi
 }
 
 test "with no gap filled, the image is that of no --fill-gaps" with scenarios {
-  with_gaps(() => {
+  with_inputs(scattered_starts, () => {
     options = each("--fill-gaps 0", "--fill-gaps 4095", "--fill-gaps 1G --budget 20479")
     var lines: List<Str> = ["opening batch  4 pages (16 KiB), with a table of 8 B"]
     if options.contains("--budget") {
@@ -478,7 +474,7 @@ test "with no gap filled, the image is that of no --fill-gaps" with scenarios {
 }
 
 test "filling gaps never takes the batch past its budget" with scenarios {
-  with_gaps(() => {
+  with_inputs(scattered_starts, () => {
     expect run_command("pack snap a --fill-gaps 1G --budget 36K --out image") == gaps_report([
       "opening batch  7 pages (28 KiB), with a table of 4 B",
       "gaps filled    2, with 3 pages (12 KiB)",
@@ -490,7 +486,7 @@ test "filling gaps never takes the batch past its budget" with scenarios {
 fn trace_of_pages(pages: [Int]) -> Text { pages.map(page => "0 read {page * 4096} 8\n").join("") }
 
 test "the report counts the small gaps that the budget had no room for" with scenarios {
-  with_gaps(() => {
+  with_inputs(scattered_starts, () => {
     write_file("a", trace_of_pages([0, 4, 6, 8, 10, 1]))
     write_file("b", trace_of_pages([0, 4, 6, 8, 10, 5, 7, 9]))
     options = "--min-starts 3 --budget 32K --fill-gaps 12K"
@@ -521,7 +517,7 @@ test "the report counts the small gaps that the budget had no room for" with sce
 }
 
 test "a filled gap counts toward the coverage, and isn't in the warm list" with scenarios {
-  with_gaps(() => {
+  with_inputs(scattered_starts, () => {
     options = "--min-starts 2 --fill-gaps 4K --warm 1M"
     expect run_command("pack snap a a b {options} --out image") == CommandResult {
       stdout: """
@@ -556,7 +552,7 @@ test "a filled gap counts toward the coverage, and isn't in the warm list" with 
 }
 
 test "a bad --fill-gaps is a bad command line" with scenarios {
-  with_gaps(() => {
+  with_inputs(scattered_starts, () => {
     refused = run_command("pack snap a --fill-gaps={each("some", "-4K")} --out image")
     expect refused.exit_code == 2
       and refused.stdout == ""
@@ -666,7 +662,7 @@ test "both commands match plain versions, from the traces to the report" (
 
 // Every other page is in the batch, so the table takes 4,100 bytes, and the head two pages.
 test "a table that's longer than a page takes longer to read" with scenarios {
-  with_tool(() => {
+  with_inputs(two_starts, () => {
     write_file("wide", List.filled(4100 * 4096, u8(0)))
     write_file("even", List.filled_by(2050, i => "0 read {i * 8192} 1\n").join(""))
     expect run_command("pack wide even -o image").exit_code == 0
@@ -678,7 +674,7 @@ test "a table that's longer than a page takes longer to read" with scenarios {
 // The batch's table takes 2,050 bytes and the list's over 3,000, so only together do they need a
 // second page. The batch has 1,025 pages, and the list's aren't waited for.
 test "the list's table is padded with the batch's, and counts toward the wait" with scenarios {
-  with_tool(() => {
+  with_inputs(two_starts, () => {
     write_file("wide", List.filled(4100 * 4096, u8(0)))
     write_file("even", List.filled_by(2050, i => "0 read {i * 8192} 1\n").join(""))
     (warm, resumes_at) = each(("4K", 1027), ("4100K", 1028))
@@ -692,7 +688,7 @@ test "the list's table is padded with the batch's, and counts toward the wait" w
 // At 100 us and 500 MiB a second, a header and 4,096 pages take 32,107.8 us. The other 65 pages
 // take three reads of up to 32, which come to 807.8 us.
 test "the defaults are the README's" with scenarios {
-  with_tool(() => {
+  with_inputs(two_starts, () => {
     write_file("wide", List.filled(4161 * 4096, u8(0)))
     write_file("all", "0 read 0 {4161 * 4096}")
     write_file("empty", "")
@@ -705,7 +701,7 @@ test "the defaults are the README's" with scenarios {
 }
 
 test "the report admits it when loading first is quicker" with scenarios {
-  with_tool(() => {
+  with_inputs(two_starts, () => {
     pack_image()
     write_file("all", "0 read 0 0x8000")
     expect run_command("restore image all {slow_storage}").stdout
@@ -714,7 +710,7 @@ test "the report admits it when loading first is quicker" with scenarios {
 }
 
 test "an empty snapshot and an empty trace" with scenarios {
-  with_tool(() => {
+  with_inputs(two_starts, () => {
     write_file("empty", "")
     write_file("blank", "\n")
     expect run_command("pack empty blank -o image").exit_code == 0
@@ -724,7 +720,7 @@ test "an empty snapshot and an empty trace" with scenarios {
 }
 
 test "pack refuses an empty trace, but restore takes it" with scenarios {
-  with_tool(() => {
+  with_inputs(two_starts, () => {
     var snapshot = lettered_snapshot("abcd")
     snapshot[..8].copy_from("LAZYIMG3")
     write_file("snap", snapshot)
@@ -775,7 +771,7 @@ type Recordings = List<Recorded> where 1 <= it.size <= 4
 test "each trace that has a byte is a start, and one that hasn't leaves the files as they were" (
   traces: Recordings,
 ) with scenarios {
-  with_tool(() => {
+  with_inputs(two_starts, () => {
     for i, recorded in traces { write_file("t{i}", recorded.contents) }
     write_file("image", "as it was")
     names = List.filled_by(traces.size, i => "t{i}").join(" ")
@@ -790,7 +786,7 @@ test "each trace that has a byte is a start, and one that hasn't leaves the file
 }
 
 test "the most extreme options and times don't overflow" with scenarios {
-  with_tool(() => {
+  with_inputs(two_starts, () => {
     sizes = "--budget {each("0", "8191P")} --warm {each("0", "8191P")}"
     expect run_command("pack snap a -o image {sizes}").exit_code == 0
     write_file("late", "0 read 0 1\n9223372036854775807 read 0 0x8000")
@@ -801,7 +797,7 @@ test "the most extreme options and times don't overflow" with scenarios {
 }
 
 test "restore refuses bad input, and writes nothing" with scenarios {
-  with_tool(() => {
+  with_inputs(two_starts, () => {
     pack_image()
     write_file("back", "5 read 0 1\n4 read 0 1\n")
     expect run_command("restore image back -o memory")
@@ -819,7 +815,7 @@ test "restore refuses bad input, and writes nothing" with scenarios {
 const stray_cr = "a CR has to come just before an LF, or be the trace's last byte"
 
 test "a CR doesn't hide the events after a comment" with scenarios {
-  with_tool(() => {
+  with_inputs(two_starts, () => {
     write_file("c", "# a start\r0 read 0 8\r5 read 0x1000 8\r")
     expect run_command("pack snap c --out image") == refusal(1, "c:1: {stray_cr}")
     pack_image()
@@ -829,7 +825,7 @@ test "a CR doesn't hide the events after a comment" with scenarios {
 }
 
 test "a trace with CR LF, whose last byte is a CR, is packed and replayed" with scenarios {
-  with_tool(() => {
+  with_inputs(two_starts, () => {
     write_file("snap", lettered_snapshot("abcd"))
     write_file("a", "# a start\r\n0 read 0x3000 8\r\n5 write 0x1000 ff # the last byte is a CR\r")
     expect run_command("pack snap a --budget 4K --out image") == CommandResult {
@@ -867,7 +863,7 @@ fn mode_of(path: Path) -> Int? {
 }
 
 test "other users can't read a private snapshot's memory from the outputs" with scenarios {
-  with_tool(() => {
+  with_inputs(two_starts, () => {
     main_host().run_function(() => file_details.chmod("snap", 0o600))
     pack_image()
     expect mode_of("image") == 0o600
@@ -877,14 +873,14 @@ test "other users can't read a private snapshot's memory from the outputs" with 
 }
 
 test "whatever fails, the saved memory is whole or absent" with scenarios {
-  with_tool(() => {
+  with_inputs(two_starts, () => {
     pack_image()
     check_all_or_nothing("restore image a -o memory")
   })
 }
 
 test "whatever fails, the image is the old one or the new one" with scenarios {
-  with_tool(() => {
+  with_inputs(two_starts, () => {
     expect run_command("pack snap a -o image").exit_code == 0
     check_all_or_nothing("pack snap b -o image")
   })
@@ -929,7 +925,7 @@ fn image_of(snapshot: [u8], trace_name: Str) -> List<u8> {
 }
 
 test "a snapshot that changes during a pack is never mixed or cut short" with scenarios {
-  with_tool(() => {
+  with_inputs(two_starts, () => {
     next = sample_snapshot(each(6, 8, 9)).reversed()
     whole_images = [image_of(sample_snapshot(8), "a"), image_of(next, "a")]
     write_file("image", "as it was")
@@ -944,7 +940,7 @@ test "a snapshot that changes during a pack is never mixed or cut short" with sc
 }
 
 test "a snapshot that becomes an image during a pack is never packed" with scenarios {
-  with_tool(() => {
+  with_inputs(two_starts, () => {
     right = image_of(sample_snapshot(8), "a")
     write_file("image", "as it was")
     ended = run_while_rewriting("pack snap a -o image", "snap", right[..8 * 4096])
@@ -959,7 +955,7 @@ test "a snapshot that becomes an image during a pack is never packed" with scena
 }
 
 test "an image that changes during a restore never gives a mixed memory" with scenarios {
-  with_tool(() => {
+  with_inputs(two_starts, () => {
     pack_image()
     write_file("empty", "")
     write_file("blank", "\n")
@@ -988,7 +984,7 @@ fn bad_page(page: Int) -> CommandResult {
 const bad_table = "image: the image's header or table is damaged"
 
 test "a flipped bit in the first stored page is refused" with scenarios {
-  with_tool(() => {
+  with_inputs(two_starts, () => {
     var bytes = packed_image()
     bytes[4096] ^= 1
     write_file("image", bytes)
@@ -1000,7 +996,7 @@ test "a flipped bit in the first stored page is refused" with scenarios {
 }
 
 test "a half-finished copy of an image is refused" with scenarios {
-  with_tool(() => {
+  with_inputs(two_starts, () => {
     var bytes = packed_image()
     half = bytes.size / 2
     bytes[half..].fill(0)
@@ -1012,7 +1008,7 @@ test "a half-finished copy of an image is refused" with scenarios {
 
 // The two snapshots differ in every page, and have the same batch.
 test "an image that's replaced as by cp -p never gives a mixed memory" with scenarios {
-  with_tool(() => {
+  with_inputs(two_starts, () => {
     pack_image()
     write_file("empty", "")
     other = sample_snapshot(8).reversed()
@@ -1139,7 +1135,7 @@ fn long_trace(byte: Str) -> Text {
 }
 
 test "a trace that changes during a restore never gives a mixed memory" with scenarios {
-  with_tool(() => {
+  with_inputs(two_starts, () => {
     pack_image()
     write_file("c", long_trace("aa"))
     ended = run_while_rewriting("restore image c -o memory {slow_storage}", "c", long_trace("bb"))
@@ -1171,7 +1167,7 @@ test "a command answers for one whole version of a trace, or says that it change
   command = each(TraceUse.all).arguments
   was = trace_from(3, 3000)
   next = each(trace_from(4, 2000), trace_from(4, 3000), trace_from(4, 4000), "{was}cd\n")
-  with_tool(() => {
+  with_inputs(two_starts, () => {
     pack_image()
     var allowed = [next, was].map(version => {
       write_file("c", version)
@@ -1219,7 +1215,7 @@ test "whatever ends a trace's lines, every event counts or the first stray CR is
     text[at] == '\r' and text.get(at + 1) is some(next) and next != '\n'
   })
 
-  with_tool(() => {
+  with_inputs(two_starts, () => {
     pack_image()
     write_file("c", text)
     got = (run_command(use.arguments), read_file_bytes("out"))
@@ -1244,7 +1240,7 @@ test "two commands at once act as if one ran after the other" (
   first: Concurrent,
   second: Concurrent,
 ) with scenarios {
-  with_tool(() => {
+  with_inputs(two_starts, () => {
     pack_image()
     check_concurrent(first.arguments, second.arguments)
   })
@@ -1269,7 +1265,7 @@ fn size_of(path: Path) -> Int? { main_host().run_function(() => io.stat(path)?.s
 
 test "a chmod while the output is being written isn't undone" with scenarios {
   command = each(Saver.all).arguments
-  with_tool(() => {
+  with_inputs(two_starts, () => {
     pack_image()
     write_file("out", "as it was")
     chmod("out", 0o644)
@@ -1321,7 +1317,7 @@ test "a save never undoes a change to who may use the output, before its last mo
   command = each(Saver.all).arguments
   change: AccessChange = each(:mode(0o600), :mode(0o664), :owner, :group, :replaced, :created)
   is_link = each(false, true)
-  with_tool(() => {
+  with_inputs(two_starts, () => {
     pack_image()
     path: Path = if is_link { "real" } else { "out" }
     if is_link {
@@ -1365,14 +1361,14 @@ test "a save never undoes a change to who may use the output, before its last mo
 }
 
 test "two saves can create the same output at once" with scenarios {
-  with_tool(() => {
+  with_inputs(two_starts, () => {
     pack_image()
     check_concurrent(each(Saver.all).arguments, "pack snap b -o out")
   })
 }
 
 test "an output that's removed during a save is saved all the same" with scenarios {
-  with_tool(() => {
+  with_inputs(two_starts, () => {
     write_file("out", "as it was")
     (ended, _) = sim.pause_at_file_operation(
       each(1..=most_file_operations),
@@ -1423,7 +1419,7 @@ test "a save clears what any killed commands left, and touches nothing else" (
   last: Saver,
   other_saves: FewSaves,
 ) with scenarios {
-  with_tool(() => {
+  with_inputs(two_starts, () => {
     pack_image()
     for name in lookalikes { write_file(name, "mine") }
     for kill in kills { kill.carry_out() }
@@ -1440,7 +1436,7 @@ test "a save clears what any killed commands left, and touches nothing else" (
 fn leftover_name(others: Int) -> Text { ".out.19f79b1921bbcfff-{others + 1}.saving~" }
 
 test "what a save can't or mustn't remove stays, and doesn't stop it" with scenarios {
-  with_tool(() => {
+  with_inputs(two_starts, () => {
     wrong_key = ".out.0123456789abcdef.saving~"
     write_file(wrong_key, "mine")
     write_file("{leftover_name(1)}/inside", "mine")
@@ -1452,19 +1448,19 @@ test "what a save can't or mustn't remove stays, and doesn't stop it" with scena
 
     expect run_command("pack snap a -o out").exit_code == 0
     expect hidden_in(".") == [wrong_key, leftover_name(1), leftover_name(2), leftover_name(3)]
-    expect read_file("a") == first_start
+    expect read_file("a") == two_starts.traces[0]
   })
 }
 
 test "a save succeeds in a folder that can't be listed" with scenarios {
-  with_tool(() => {
+  with_inputs(two_starts, () => {
     main_host().run_function(() => file_details.make_folder("drop", 0o300))
     expect run_command("pack snap a -o drop/out").exit_code == 0
   })
 }
 
 test "a save can use the space that a leftover took" with scenarios {
-  with_tool(() => {
+  with_inputs(two_starts, () => {
     write_file(leftover_name(1), sample_snapshot(20))
     main_host().edit_disk(disk => { disk.free_bytes = 0 })
     expect run_command("pack snap a -o out").exit_code == 0
@@ -1472,7 +1468,7 @@ test "a save can use the space that a leftover took" with scenarios {
 }
 
 test "saves that clear leftovers at the same time all succeed" with scenarios {
-  with_tool(() => {
+  with_inputs(two_starts, () => {
     pack_image()
     for others in [1, 2] { write_file(leftover_name(others), "left") }
     simulate(only: [], () => {
