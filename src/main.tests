@@ -29,6 +29,15 @@ const two_starts = Inputs {
   ],
 }
 
+// `pack` refuses a trace of zero bytes, so one that may have no events begins with this.
+const opening_comment = "#\n"
+
+// Returns a trace that reads these pages in order, a microsecond apart.
+fn trace_of_pages(pages: [Int]) -> Text {
+  reads = List.filled_by(pages.size, i => "{i} read {pages[i] * 4096} 1\n")
+  opening_comment + reads.join("")
+}
+
 fn refusal(exit_code: u8, message: Str) -> CommandResult {
   CommandResult { exit_code, stderr: "lazy-restore: {message}\n" }
 }
@@ -459,17 +468,22 @@ test "--fill-gaps is rounded down, and never reaches the batch's outer sides" wi
   })
 }
 
-test "with no gap filled, the image is that of no --fill-gaps" with scenarios {
+test "a --fill-gaps of less than a page gives the image of no --fill-gaps" with scenarios {
   with_inputs(scattered_starts, () => {
-    options = each("--fill-gaps 0", "--fill-gaps 4095", "--fill-gaps 1G --budget 20479")
-    var lines: List<Str> = ["opening batch  4 pages (16 KiB), with a table of 8 B"]
-    if options.contains("--budget") {
-      lines.push("gaps unfilled  3, with 6 pages (24 KiB), for lack of budget")
-    }
+    expect run_command("pack snap a --fill-gaps {each(0, 4095)} --out image")
+      == gaps_report(["opening batch  4 pages (16 KiB), with a table of 8 B"])
+    expect read_file_bytes("image") == image_of(scattered_starts.snapshot, "a")
+  })
+}
 
-    expect run_command("pack snap a {options} --out one") == gaps_report(lines)
-    expect run_command("pack snap a --out other").exit_code == 0
-    expect read_file_bytes("one") == read_file_bytes("other")
+test "a budget with no room for a gap gives the image of no --fill-gaps" with scenarios {
+  with_inputs(scattered_starts, () => {
+    expect run_command("pack snap a --fill-gaps 1G --budget 20479 --out image") == gaps_report([
+      "opening batch  4 pages (16 KiB), with a table of 8 B",
+      "gaps unfilled  3, with 6 pages (24 KiB), for lack of budget",
+    ])
+
+    expect read_file_bytes("image") == image_of(scattered_starts.snapshot, "a")
   })
 }
 
@@ -482,8 +496,6 @@ test "filling gaps never takes the batch past its budget" with scenarios {
     ])
   })
 }
-
-fn trace_of_pages(pages: [Int]) -> Text { pages.map(page => "0 read {page * 4096} 8\n").join("") }
 
 test "the report counts the small gaps that the budget had no room for" with scenarios {
   with_inputs(scattered_starts, () => {
@@ -597,7 +609,7 @@ test "both commands match plain versions, from the traces to the report" (
   scenarios.run(main, autostart: false, () => {
     snapshot = sample_snapshot(model_pages)
     write_file("snap", snapshot)
-    for i, start in earlier { write_file("t{i}", "#\n{plain.trace_of(start)}") }
+    for i, start in earlier { write_file("t{i}", opening_comment + plain.trace_of(start)) }
     limits = "--budget {room * 4096 + spare} --min-starts {min_starts}"
     extras = "--fill-gaps {largest_gap * 4096 + spare} --warm {warm_room * 4096 + spare}"
     packed = run_command("pack snap t0 t1 t2 -o image {limits} {extras}").stdout
@@ -664,7 +676,7 @@ test "both commands match plain versions, from the traces to the report" (
 test "a table that's longer than a page takes longer to read" with scenarios {
   with_inputs(two_starts, () => {
     write_file("wide", List.filled(4100 * 4096, u8(0)))
-    write_file("even", List.filled_by(2050, i => "0 read {i * 8192} 1\n").join(""))
+    write_file("even", trace_of_pages(List.filled_by(2050, i => 2 * i)))
     expect run_command("pack wide even -o image").exit_code == 0
     expect lines_of(run_command("restore image even {slow_storage}").stdout)[1]
       == "wait to resume 4101.000 ms 2053.000 ms"
@@ -676,7 +688,7 @@ test "a table that's longer than a page takes longer to read" with scenarios {
 test "the list's table is padded with the batch's, and counts toward the wait" with scenarios {
   with_inputs(two_starts, () => {
     write_file("wide", List.filled(4100 * 4096, u8(0)))
-    write_file("even", List.filled_by(2050, i => "0 read {i * 8192} 1\n").join(""))
+    write_file("even", trace_of_pages(List.filled_by(2050, i => 2 * i)))
     (warm, resumes_at) = each(("4K", 1027), ("4100K", 1028))
     expect run_command("pack wide even -o image --budget 4100K --warm {warm}").stdout
       .contains("with a table of 2 KiB")
@@ -858,17 +870,13 @@ test "a trace with CR LF, whose last byte is a CR, is packed and replayed" with 
   })
 }
 
-fn mode_of(path: Path) -> Int? {
-  main_host().run_function(() => file_details.metadata(path, follow: true)?.mode)
-}
-
 test "other users can't read a private snapshot's memory from the outputs" with scenarios {
   with_inputs(two_starts, () => {
     main_host().run_function(() => file_details.chmod("snap", 0o600))
     pack_image()
-    expect mode_of("image") == 0o600
+    expect access_to("image")?.mode == 0o600
     expect run_command("restore image a -o memory").exit_code == 0
-    expect mode_of("memory") == 0o600
+    expect access_to("memory")?.mode == 0o600
   })
 }
 
@@ -886,6 +894,9 @@ test "whatever fails, the image is the old one or the new one" with scenarios {
   })
 }
 
+// Tests that interrupt a command try each of its file operations, by number, up to this one. It's
+// a little more than any of their commands makes. If one comes to make as many, then
+// `run_while_rewriting` fails, and this has to be raised.
 const most_file_operations = 65
 
 fn backdate(name: Str) {
@@ -918,9 +929,10 @@ fn run_while_rewriting(
   ended
 }
 
-fn image_of(snapshot: [u8], trace_name: Str) -> List<u8> {
+// Returns what `pack` makes of a snapshot with these traces and options. It uses files of its own.
+fn image_of(snapshot: [u8], arguments: Str) -> List<u8> {
   write_file("other", snapshot)
-  expect run_command("pack other {trace_name} -o other-image").exit_code == 0
+  expect run_command("pack other {arguments} -o other-image").exit_code == 0
   read_file_bytes("other-image") else panic("it was just packed")
 }
 
@@ -972,11 +984,6 @@ test "an image that changes during a restore never gives a mixed memory" with sc
   })
 }
 
-fn packed_image() -> List<u8> {
-  pack_image()
-  read_file_bytes("image") else panic("it was just packed")
-}
-
 fn bad_page(page: Int) -> CommandResult {
   refusal(1, "image: the page at 0x{(page * 4096).hex(1)} is damaged")
 }
@@ -985,7 +992,7 @@ const bad_table = "image: the image's header or table is damaged"
 
 test "a flipped bit in the first stored page is refused" with scenarios {
   with_inputs(two_starts, () => {
-    var bytes = packed_image()
+    var bytes = image_of(two_starts.snapshot, "a b --budget 8K")
     bytes[4096] ^= 1
     write_file("image", bytes)
     write_file("memory", "as it was")
@@ -997,7 +1004,7 @@ test "a flipped bit in the first stored page is refused" with scenarios {
 
 test "a half-finished copy of an image is refused" with scenarios {
   with_inputs(two_starts, () => {
-    var bytes = packed_image()
+    var bytes = image_of(two_starts.snapshot, "a b --budget 8K")
     half = bytes.size / 2
     bytes[half..].fill(0)
     write_file("image", bytes)
@@ -1012,9 +1019,7 @@ test "an image that's replaced as by cp -p never gives a mixed memory" with scen
     pack_image()
     write_file("empty", "")
     other = sample_snapshot(8).reversed()
-    write_file("other", other)
-    expect run_command("pack other a b -o next --budget 8K").exit_code == 0
-    next = read_file_bytes("next") else panic("it was just packed")
+    next = image_of(other, "a b --budget 8K")
     command = "restore image empty -o memory {slow_storage}"
     ended = run_while_rewriting(command, "image", next, keeps_time: true)
     if ended.exit_code == 0 {
@@ -1027,18 +1032,12 @@ test "an image that's replaced as by cp -p never gives a mixed memory" with scen
   })
 }
 
-// Packs a snapshot of the model's size into a file called image, with the given batch and list.
-fn pack_model(snapshot: [u8], in_batch: [Bool], warm: [Int]) -> List<u8> {
-  write_file("snap", snapshot)
-  needed = List.filled_by(model_pages, page => page).filter(page => in_batch[page])
-  write_file("earlier", "#\n" + needed.map(page => "0 read {page * 4096} 1\n").join(""))
-  write_file(
-    "rare",
-    "#\n" + List.filled_by(warm.size, i => "{i} read {warm[i] * 4096} 1\n").join(""),
-  )
-  command = "pack snap earlier earlier rare --min-starts 2 --warm 1M -o image"
-  expect run_command(command).exit_code == 0
-  read_file_bytes("image") else panic("it was just packed")
+// Returns the image of a snapshot of the model's size, with the given batch and list.
+fn model_image(snapshot: [u8], in_batch: [Bool], warm: [Int]) -> List<u8> {
+  batch_pages = List.filled_by(model_pages, page => page).filter(page => in_batch[page])
+  write_file("common", trace_of_pages(batch_pages))
+  write_file("rare", trace_of_pages(warm))
+  image_of(snapshot, "common common rare --min-starts 2 --warm 1M")
 }
 
 type Picks = List<u8> where it.size <= 6
@@ -1083,8 +1082,8 @@ test "the first bad page that's read is named, and one that's never read does no
     .flat_map(((first, count)) => List.filled_by(count, i => first + i))
 
   scenarios.run(main, autostart: false, () => {
-    other = pack_model(sample_snapshot(model_pages).reversed(), in_batch, warm)
-    good = pack_model(sample_snapshot(model_pages), in_batch, warm)
+    other = model_image(sample_snapshot(model_pages).reversed(), in_batch, warm)
+    good = model_image(sample_snapshot(model_pages), in_batch, warm)
     var bad = copy good
     for harm in harms {
       edit stored = bad[4096..]
@@ -1117,7 +1116,7 @@ test "whichever byte is changed, the image is refused or the restore is right" (
   bits: Flip,
 ) with scenarios {
   scenarios.run(main, autostart: false, () => {
-    good = pack_model(sample_snapshot(model_pages), in_batch, warm_from(in_batch, picks))
+    good = model_image(sample_snapshot(model_pages), in_batch, warm_from(in_batch, picks))
     var bad = copy good
     bad[max(good.size - back * 4096, 0) + offset] ^= bits
     (ended, memory) = restore_model(bad, steps, 2, ahead)
@@ -1198,7 +1197,7 @@ test "whatever ends a trace's lines, every event counts or the first stray CR is
   has_byte_order_mark: Bool,
   lacks_last_byte: Bool,
 ) with scenarios {
-  var text = "", events = "#\n"
+  var text = "", events: Text = opening_comment
   if has_byte_order_mark { text.add("\u{feff}") }
   for page, line in lines {
     if line.has_event {
@@ -1281,16 +1280,18 @@ test "a chmod while the output is being written isn't undone" with scenarios {
     )
 
     if was_writing == true {
-      expect mode_of("out") == 0o600
+      expect access_to("out")?.mode == 0o600
       expect ended.exit_code == if read_file("out") == "as it was" { 2 } else { 0 }
     }
   })
 }
 
-// Returns the mode, the owner and the group. The simulated disk has no ACLs, so see test/saves.py.
-fn access_to(path: Path) -> (Int, Int, Int)? {
+// The simulated disk has no ACLs, so test/saves.py tries those.
+data Access { mode: Int, user: Int, group: Int }
+
+fn access_to(path: Path) -> Access? {
   found = try main_host().run_function(() => file_details.metadata(path, follow: true))
-  (found.mode, found.user, found.group)
+  Access { mode: found.mode, user: found.user, group: found.group }
 }
 
 type AccessChange = mode(Int) | owner | group | replaced | created
@@ -1432,7 +1433,9 @@ test "a save clears what any killed commands left, and touches nothing else" (
   })
 }
 
-// The name of the hidden file that a save to out has while this many others are under way.
+// The name of the hidden file that a save to out has while this many others, at least one, are
+// under way. The library makes the key from the output's name, so it's the same in every save to
+// out. This one was copied from a real save's file, and is the 64-bit FNV-1a hash of "out".
 fn leftover_name(others: Int) -> Text { ".out.19f79b1921bbcfff-{others + 1}.saving~" }
 
 test "what a save can't or mustn't remove stays, and doesn't stop it" with scenarios {
