@@ -2,7 +2,6 @@
 import crc
 import file_details
 import sim
-import system
 import server/scenarios {
   CommandResult, check_all_or_nothing, check_concurrent, main_host, read_file, read_file_bytes,
   run_command, wait, write_file,
@@ -11,9 +10,9 @@ import ./helpers { lettered_snapshot, plan_from, sample_snapshot }
 import ./plain { Ahead, Room, SmallRead, Step, model_pages }
 
 // What the machine has at first: a snapshot called snap, and traces called a, b and c.
-data Inputs { snapshot: List<u8>, traces: List<Text> }
+pub data Inputs { snapshot: List<u8>, traces: List<Text> }
 
-fn with_inputs(inputs: Inputs, scene: fn()) {
+pub fn with_inputs(inputs: Inputs, scene: fn()) {
   names: [Str; 3] = ["a", "b", "c"]
   var files: List<(Str, [u8])> = [("snap", inputs.snapshot)]
   for i, recorded in inputs.traces { files.push((names[i], recorded)) }
@@ -21,7 +20,7 @@ fn with_inputs(inputs: Inputs, scene: fn()) {
 }
 
 // Of eight pages, both starts need 2 and 5, and only one needs 0 or 7.
-const two_starts = Inputs {
+pub const two_starts = Inputs {
   snapshot: sample_snapshot(8),
   traces: [
     "0 read 0x2000 8\n10 write 0x5000 ff\n20 read 0 1\n",
@@ -107,7 +106,7 @@ test "pack refuses bad input, and writes nothing" with scenarios {
 // A read takes 1 ms, and 1 ms more for each page. A background read has two pages.
 const slow_storage = "--latency 1ms --bandwidth 4000K --read-size 8K"
 
-fn pack_image() {
+pub fn pack_image() {
   expect run_command("pack snap a b -o image --budget 8K").exit_code == 0
 }
 
@@ -897,7 +896,7 @@ test "whatever fails, the image is the old one or the new one" with scenarios {
 // Tests that interrupt a command try each of its file operations, by number, up to this one. It's
 // a little more than any of their commands makes. If one comes to make as many, then
 // `run_while_rewriting` fails, and this has to be raised.
-const most_file_operations = 65
+pub const most_file_operations = 65
 
 fn backdate(name: Str) {
   long_ago = system.FileTime.from_seconds(1)
@@ -1246,9 +1245,9 @@ test "two commands at once act as if one ran after the other" (
 }
 
 // Each command that saves a file, which is named out here.
-table Saver | arguments: Str {
-  packing   | "pack snap a -o out"
-  restoring | "restore image a -o out"
+pub table Saver | arguments: Str {
+  packing       | "pack snap a -o out"
+  restoring     | "restore image a -o out"
 }
 
 fn chmod(path: Path, mode: Int) {
@@ -1256,7 +1255,7 @@ fn chmod(path: Path, mode: Int) {
 }
 
 // Returns the names of the hidden files in a folder.
-fn hidden_in(folder: Path) -> List<Text> {
+pub fn hidden_in(folder: Path) -> List<Text> {
   main_host().run_function(() => io.list_names(folder)).filter(name => name.starts_with("."))
 }
 
@@ -1287,7 +1286,7 @@ test "a chmod while the output is being written isn't undone" with scenarios {
 }
 
 // The simulated disk has no ACLs, so test/saves.py tries those.
-data Access { mode: Int, user: Int, group: Int }
+pub data Access { mode: Int, user: Int, group: Int }
 
 fn access_to(path: Path) -> Access? {
   found = try main_host().run_function(() => file_details.metadata(path, follow: true))
@@ -1379,108 +1378,5 @@ test "an output that's removed during a save is saved all the same" with scenari
     )
 
     expect ended.exit_code == 0 and size_of("out") == 10 * 4096
-  })
-}
-
-// Runs `scene` while this many other saves to out are under way. Each of those has to succeed.
-fn while_saving(count: Int, scene: fn()) {
-  if count == 0 { return scene() }
-  main_host().run_function(() => io.save_with("out", add => {
-    add("another save's")
-    while_saving(count - 1, scene)
-  }))
-}
-
-type FewSaves = Int where 0 <= it <= 3
-type FileOperation = Int where 1 <= it <= most_file_operations
-data Kill { saver: Saver, at: FileOperation, other_saves: FewSaves }
-type Kills = List<Kill> where it.size <= 4
-
-fn Kill.carry_out(self) {
-  while_saving(@other_saves, () => {
-    _ = sim.pause_at_file_operation(
-      @at,
-      1m,
-      () => scenarios.start_command(@saver.arguments).wait_for_exit(1m),
-      caller => sim.kill(caller),
-    )
-  })
-}
-
-// A user's own files, in order, whose names are like a leftover's.
-const lookalikes: List<Text> = [
-  ".out",
-  ".out.19f79b1921bbcfff-2.saving~.kept",
-  ".out.old.0123456789abcdef.saving~",
-  ".out.saving~",
-]
-
-test "a save clears what any killed commands left, and touches nothing else" (
-  kills: Kills,
-  last: Saver,
-  other_saves: FewSaves,
-) with scenarios {
-  with_inputs(two_starts, () => {
-    pack_image()
-    for name in lookalikes { write_file(name, "mine") }
-    for kill in kills { kill.carry_out() }
-    while_saving(other_saves, () => {
-      ended = run_command(last.arguments)
-      expect ended.exit_code == 0 and ended.stderr == ""
-    })
-
-    expect hidden_in(".") == lookalikes and lookalikes.all(name => read_file(name) == "mine")
-  })
-}
-
-// The name of the hidden file that a save to out has while this many others, at least one, are
-// under way. The library makes the key from the output's name, so it's the same in every save to
-// out. This one was copied from a real save's file, and is the 64-bit FNV-1a hash of "out".
-fn leftover_name(others: Int) -> Text { ".out.19f79b1921bbcfff-{others + 1}.saving~" }
-
-test "what a save can't or mustn't remove stays, and doesn't stop it" with scenarios {
-  with_inputs(two_starts, () => {
-    wrong_key = ".out.0123456789abcdef.saving~"
-    write_file(wrong_key, "mine")
-    write_file("{leftover_name(1)}/inside", "mine")
-    main_host().run_function(() => file_details.make_symlink("a", "./{leftover_name(2)}"))
-    for others in [3, 4] { write_file(leftover_name(others), "left") }
-    main_host().run_function(() => {
-      file_details.set_metadata(io.Folder.open_to_edit("."), leftover_name(3), mode: 0)
-    })
-
-    expect run_command("pack snap a -o out").exit_code == 0
-    expect hidden_in(".") == [wrong_key, leftover_name(1), leftover_name(2), leftover_name(3)]
-    expect read_file("a") == two_starts.traces[0]
-  })
-}
-
-test "a save succeeds in a folder that can't be listed" with scenarios {
-  with_inputs(two_starts, () => {
-    main_host().run_function(() => file_details.make_folder("drop", 0o300))
-    expect run_command("pack snap a -o drop/out").exit_code == 0
-  })
-}
-
-test "a save can use the space that a leftover took" with scenarios {
-  with_inputs(two_starts, () => {
-    write_file(leftover_name(1), sample_snapshot(20))
-    main_host().edit_disk(disk => { disk.free_bytes = 0 })
-    expect run_command("pack snap a -o out").exit_code == 0
-  })
-}
-
-test "saves that clear leftovers at the same time all succeed" with scenarios {
-  with_inputs(two_starts, () => {
-    pack_image()
-    for others in [1, 2] { write_file(leftover_name(others), "left") }
-    simulate(only: [], () => {
-      commands = [Saver.packing, :restoring, :packing].map(saver => saver.arguments)
-      for process in commands.map(command => scenarios.start_command(command)) {
-        expect process.wait_for_exit(1h) == 0 and process.stderr() == ""
-      }
-    })
-
-    expect hidden_in(".").is_empty()
   })
 }
