@@ -1,7 +1,5 @@
 // These tests run the real main on a simulated machine.
 import crc
-import file_details
-import sim
 import server/scenarios {
   CommandResult, main_host, read_file, read_file_bytes, run_command, wait, write_file,
 }
@@ -103,13 +101,13 @@ test "pack refuses bad input, and writes nothing" with scenarios {
 }
 
 // A read takes 1 ms, and 1 ms more for each page. A background read has two pages.
-const slow_storage = "--latency 1ms --bandwidth 4000K --read-size 8K"
+pub const slow_storage = "--latency 1ms --bandwidth 4000K --read-size 8K"
 
 pub fn pack_image() {
   expect run_command("pack snap a b -o image --budget 8K").exit_code == 0
 }
 
-const not_a_snapshot = "this is an image made by `pack`, and not a snapshot"
+pub const not_a_snapshot = "this is an image made by `pack`, and not a snapshot"
 
 test "an image isn't packed again as if it were a snapshot" with scenarios {
   with_inputs(two_starts, () => {
@@ -873,92 +871,14 @@ test "a trace with CR LF, whose last byte is a CR, is packed and replayed" with 
 // `run_while_rewriting` fails, and this has to be raised.
 pub const most_file_operations = 65
 
-fn backdate(name: Str) {
-  long_ago = system.FileTime.from_seconds(1)
-  main_host().run_function(() => file_details.set_times("./{name}", long_ago, long_ago))
-}
-
-// Runs a command, and rewrites a file in place just before one of the command's file operations.
-// The test runs once for each of those.
-fn run_while_rewriting(
-  command: Str,
-  path: Str,
-  contents: [u8],
-  keeps_time: Bool = false,
-) -> CommandResult {
-  nth = each(1..=most_file_operations)
-  if keeps_time { backdate(path) }
-  (ended, rewritten) = sim.pause_at_file_operation(
-    nth,
-    1m,
-    () => run_command(command),
-    _ => {
-      wait(1s)  // A change that keeps the size only shows in the file's time.
-      write_file(path, contents)
-      if keeps_time { backdate(path) }
-    },
-  )
-
-  if nth == most_file_operations { expect rewritten is none }  // So no operation was left out.
-  ended
-}
-
 // Returns what `pack` makes of a snapshot with these traces and options. It uses files of its own.
-fn image_of(snapshot: [u8], arguments: Str) -> List<u8> {
+pub fn image_of(snapshot: [u8], arguments: Str) -> List<u8> {
   write_file("other", snapshot)
   expect run_command("pack other {arguments} -o other-image").exit_code == 0
   read_file_bytes("other-image") else panic("it was just packed")
 }
 
-test "a snapshot that changes during a pack is never mixed or cut short" with scenarios {
-  with_inputs(two_starts, () => {
-    next = sample_snapshot(each(6, 8, 9)).reversed()
-    whole_images = [image_of(sample_snapshot(8), "a"), image_of(next, "a")]
-    write_file("image", "as it was")
-    ended = run_while_rewriting("pack snap a -o image", "snap", next)
-    if ended.exit_code == 0 {
-      expect read_file_bytes("image") is some(bytes) and whole_images.has(bytes)
-    } else {
-      expect ended == refusal(2, "snap: it has changed since it was read")
-      expect read_file("image") == "as it was"
-    }
-  })
-}
-
-test "a snapshot that becomes an image during a pack is never packed" with scenarios {
-  with_inputs(two_starts, () => {
-    right = image_of(sample_snapshot(8), "a")
-    write_file("image", "as it was")
-    ended = run_while_rewriting("pack snap a -o image", "snap", right[..8 * 4096])
-    if ended.exit_code == 0 {
-      expect read_file_bytes("image") == right
-    } else {
-      expect ended == refusal(1, "snap: {not_a_snapshot}")
-        or ended == refusal(2, "snap: it has changed since it was read")
-      expect read_file("image") == "as it was"
-    }
-  })
-}
-
-test "an image that changes during a restore never gives a mixed memory" with scenarios {
-  with_inputs(two_starts, () => {
-    pack_image()
-    write_file("empty", "")
-    write_file("blank", "\n")
-    other = sample_snapshot(8).reversed()
-    next = if each(true, false) { image_of(other, "b") } else { image_of(other[..0x5000], "blank") }
-    ended = run_while_rewriting("restore image empty -o memory {slow_storage}", "image", next)
-    if ended.exit_code == 0 {
-      expect read_file_bytes("memory") is some(bytes)
-        and (bytes == sample_snapshot(8) or bytes == other[..next.size - 2 * 4096])
-    } else {
-      expect ended == refusal(2, "image: it has changed since it was read")
-      expect read_file_bytes("memory") is none
-    }
-  })
-}
-
-fn bad_page(page: Int) -> CommandResult {
+pub fn bad_page(page: Int) -> CommandResult {
   refusal(1, "image: the page at 0x{(page * 4096).hex(1)} is damaged")
 }
 
@@ -984,25 +904,6 @@ test "a half-finished copy of an image is refused" with scenarios {
     write_file("image", bytes)
     expect run_command("restore image a -o memory") == refusal(1, bad_table)
     expect read_file_bytes("memory") is none
-  })
-}
-
-// The two snapshots differ in every page, and have the same batch.
-test "an image that's replaced as by cp -p never gives a mixed memory" with scenarios {
-  with_inputs(two_starts, () => {
-    pack_image()
-    write_file("empty", "")
-    other = sample_snapshot(8).reversed()
-    next = image_of(other, "a b --budget 8K")
-    command = "restore image empty -o memory {slow_storage}"
-    ended = run_while_rewriting(command, "image", next, keeps_time: true)
-    if ended.exit_code == 0 {
-      expect read_file_bytes("memory") is some(bytes)
-        and (bytes == sample_snapshot(8) or bytes == other)
-    } else {
-      expect [2, 0, 3, 6].any(first_of_read => ended == bad_page(first_of_read))
-      expect read_file_bytes("memory") is none
-    }
   })
 }
 
@@ -1102,56 +1003,11 @@ test "whichever byte is changed, the image is refused or the restore is right" (
   })
 }
 
-// The comment keeps the two writes from being read at once.
-fn long_trace(byte: Str) -> Text {
-  "0 write 0 {byte}\n#{" ".repeat(20_000)}\n0 write 1 {byte}\n"
-}
-
-test "a trace that changes during a restore never gives a mixed memory" with scenarios {
-  with_inputs(two_starts, () => {
-    pack_image()
-    write_file("c", long_trace("aa"))
-    ended = run_while_rewriting("restore image c -o memory {slow_storage}", "c", long_trace("bb"))
-    if ended.exit_code == 0 {
-      expect read_file_bytes("memory") is some(bytes)
-        and (bytes[..2] == [0xaa, 0xaa] or bytes[..2] == [0xbb, 0xbb])
-    } else {
-      expect ended == refusal(2, "c: it has changed since it was read")
-      expect read_file_bytes("memory") is none
-    }
-  })
-}
-
 // Each place where a command takes a trace, which is named c here.
-table TraceUse | arguments: Str {
-  packed_first | "pack snap c a -o out"
-  packed_last  | "pack snap a c -o out"
-  replayed     | "restore image c -o out"
-}
-
-// Returns a trace that writes to three pages, on lines that take several reads in all.
-fn trace_from(first_page: Int, line_size: Size) -> Text {
-  lines = List.filled_by(3, i => "{i} write {(first_page + i) * 4096} {"ab".repeat(line_size / 2)}")
-  lines.join("\n")
-}
-
-// The new version is shorter, as long, longer, or the old one with more on its last line.
-test "a command answers for one whole version of a trace, or says that it changed" with scenarios {
-  command = each(TraceUse.all).arguments
-  was = trace_from(3, 3000)
-  next = each(trace_from(4, 2000), trace_from(4, 3000), trace_from(4, 4000), "{was}cd\n")
-  with_inputs(two_starts, () => {
-    pack_image()
-    var allowed = [next, was].map(version => {
-      write_file("c", version)
-      (run_command(command), read_file_bytes("out"))
-    })
-
-    write_file("out", "as it was")
-    allowed.push((refusal(2, "c: it has changed since it was read"), read_file_bytes("out")))
-    ended = run_while_rewriting(command, "c", next)
-    expect allowed.has((ended, read_file_bytes("out")))
-  })
+pub table TraceUse | arguments: Str {
+  packed_first     | "pack snap c a -o out"
+  packed_last      | "pack snap a c -o out"
+  replayed         | "restore image c -o out"
 }
 
 table LineEnd | written: Str {
