@@ -33,6 +33,8 @@ pub data Step {
   seed: u16,
 }
 
+pub type Start = List<Step> where it.size <= 8
+
 fn Step.end_page(self) -> Size { min(@page + 1 + @reach.more_pages, model_pages) }
 
 pub fn events_of(steps: [Step]) -> List<Event> {
