@@ -1,7 +1,7 @@
 // `pack --fill-gaps`, by examples.
-import server/scenarios { CommandResult, read_file_bytes, run_command, wait, write_file }
+import server/scenarios { CommandResult, read_file_bytes, run_command, write_file }
 import ../helpers { lettered_snapshot }
-import ../main { Inputs, image_of, ms, trace_of_pages, with_inputs }
+import ../main { Inputs, image_of, trace_of_pages, with_inputs }
 
 // Of twelve pages, start a needs 1, 3, 6 and 10, which leaves gaps of one, two and three pages.
 // Start b needs a page of the first gap and one of the last.

@@ -1,8 +1,8 @@
 // Images that are old or damaged, or are given to `pack` in place of a snapshot.
-import server/scenarios { CommandResult, read_file, read_file_bytes, run_command, wait, write_file }
+import server/scenarios { CommandResult, read_file, read_file_bytes, run_command, write_file }
 import ../helpers { lettered_snapshot, plan_from, sample_snapshot }
 import ../main {
-  bad_page, image_of, ms, not_a_snapshot, pack_image, refusal, trace_of_pages, two_starts,
+  bad_page, image_of, not_a_snapshot, pack_image, refusal, trace_of_pages, two_starts,
   with_empty_disk, with_inputs,
 }
 import ../plain { Ahead, SmallRead, Start, Step, model_pages }

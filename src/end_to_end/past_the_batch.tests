@@ -1,7 +1,7 @@
 // `pack --warm` and `restore --read-ahead`, which help a start that runs past the batch.
-import server/scenarios { CommandResult, read_file_bytes, run_command, wait, write_file }
+import server/scenarios { CommandResult, read_file_bytes, run_command, write_file }
 import ../helpers { lettered_snapshot }
-import ../main { Inputs, lines_of, ms, not_a_snapshot, refusal, with_inputs }
+import ../main { Inputs, lines_of, not_a_snapshot, refusal, with_inputs }
 
 // Of twelve pages, all three starts need 2, and two of them need 9, 5 and 6.
 const three_starts = Inputs {

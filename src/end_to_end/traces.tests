@@ -1,8 +1,8 @@
 // What counts as a start, and what ends a trace's lines.
-import server/scenarios { CommandResult, read_file, read_file_bytes, run_command, wait, write_file }
+import server/scenarios { CommandResult, read_file, read_file_bytes, run_command, write_file }
 import ../helpers { lettered_snapshot }
 import ../main {
-  TraceUse, hidden_in, ms, opening_comment, pack_image, refusal, two_starts, with_inputs,
+  TraceUse, hidden_in, opening_comment, pack_image, refusal, two_starts, with_inputs,
 }
 
 test "a trace that's named twice is two starts" with scenarios {
