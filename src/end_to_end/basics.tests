@@ -1,9 +1,9 @@
 // Both commands by examples: their reports, their defaults and the input that they refuse.
 import crc
 import server/scenarios { CommandResult, read_file_bytes, run_command, write_file }
-import ../helpers { sample_snapshot }
+import ../helpers { lettered_snapshot, sample_snapshot }
 import ../main {
-  lines_of, pack_image, refusal, slow_storage, trace_of_pages, two_starts, with_inputs,
+  Inputs, lines_of, pack_image, refusal, slow_storage, trace_of_pages, two_starts, with_inputs,
 }
 
 test "pack puts the most needed pages first" with scenarios {
@@ -168,5 +168,95 @@ test "the most extreme options and times don't overflow" with scenarios {
     options = "--latency 300000000h --bandwidth {each("1", "8191P")} --read-size 8191P"
     read_ahead = "--read-ahead {each("0", "8191P")}"
     expect run_command("restore image late {options} {read_ahead}").exit_code == 0
+  })
+}
+
+const six_pages = Inputs {
+  snapshot: lettered_snapshot("abcdef"),
+  traces: ["0 read 4096 8\n\n5\twrite\t0x4000\t21\n"],
+}
+
+fn pack_without_batch() {
+  expect run_command("pack snap a --budget 0 -o image") == CommandResult {
+    stdout: """
+      snapshot       6 pages (24 KiB)
+      needed         2 pages (8 KiB), over 1 start
+      opening batch  0 pages (0 B), with a table of 0 B
+      coverage       0.0% of what those starts needed
+
+      """,
+  }
+}
+
+test "a saved memory can be packed and restored in its turn" with scenarios {
+  with_inputs(six_pages, () => {
+    pack_without_batch()
+    write_file(
+      "new",
+      """
+        0 write 0x4ffe 5758595a
+        1000 release 0x1000 8192
+        1500 write 0x2001 6869
+        9000 read 0x2000 4
+        """,
+    )
+
+    options = "--latency 2ms --bandwidth 4096000 --read-size 8K"
+    expect run_command("restore image new {options} --out memory") == CommandResult {
+      stdout: """
+                           load first       lazy
+        wait to resume       8.000 ms   3.000 ms
+        wait on faults       0.000 ms   6.000 ms
+        total wait           8.000 ms   9.000 ms
+        first answer at     17.000 ms  18.000 ms
+        last read ends at    8.000 ms  17.000 ms
+
+        The lazy restore saved nothing, and waited 1.000 ms longer.
+        faults: 2, and the longest took 3.000 ms
+        late pages dropped: 2
+        checksum of the bytes that the process read: 583d7006
+
+        """,
+    }
+
+    write_file("idle", "0 release 0x0 4096\n1 read 0x0 8\n")
+    expect run_command("pack memory idle --out again") == CommandResult {
+      stdout: """
+        snapshot       6 pages (24 KiB)
+        needed         0 pages (0 B), over 1 start
+        opening batch  0 pages (0 B), with a table of 0 B
+
+        """,
+    }
+
+    write_file("all", "0 read 0x0 24576\n")
+    expect run_command("restore again all --latency 0s --bandwidth 4096000") == CommandResult {
+      stdout: """
+                           load first      lazy
+        wait to resume       6.000 ms  1.000 ms
+        wait on faults       0.000 ms  6.000 ms
+        total wait           6.000 ms  7.000 ms
+        first answer at      6.000 ms  7.000 ms
+        last read ends at    6.000 ms  7.000 ms
+
+        The lazy restore saved nothing, and waited 1.000 ms longer.
+        faults: 6, and the longest took 1.000 ms
+        late pages dropped: 0
+        checksum of the bytes that the process read: 2b69f4a6
+
+        """,
+    }
+  })
+}
+
+test "a command that's refused leaves the image as it was" with scenarios {
+  with_inputs(six_pages, () => {
+    pack_without_batch()
+    packed = read_file_bytes("image")
+    expect run_command("restore image a --out ./image") == refusal(2, "--out is one of the inputs")
+    write_file("back", "# time goes back\n7 read 0x0 1\n6 read 0x0 1\n")
+    expect run_command("pack snap a back --out image")
+      == refusal(1, "back:3: the time is earlier than the one before it")
+    expect read_file_bytes("image") == packed
   })
 }

@@ -78,6 +78,37 @@ test "a flipped bit in the first stored page is refused" with scenarios {
   })
 }
 
+test "a damaged page stops a restore, unless it's released and never read" with scenarios {
+  with_empty_disk(() => {
+    var snapshot = lettered_snapshot("abcdef")
+    snapshot[..8].copy_from("page 0, ")
+    write_file("ends", trace_of_pages([0, 5]))
+    var bytes = image_of(snapshot, "ends")
+    bytes[3 * 4096 + 100] = 'Z'  // This is in page 1, which follows the head and the batch.
+    write_file("image", bytes)
+
+    write_file("use", "0 read 0x0 8\n")
+    expect run_command("restore image use") == bad_page(1)
+    write_file("free", "0 release 0x1000 4096\n0 read 0x0 8\n")
+    expect run_command("restore image free --bandwidth 4096000 --read-size 4K") == CommandResult {
+      stdout: """
+                           load first      lazy
+        wait to resume       6.100 ms  3.100 ms
+        wait on faults       0.000 ms  0.000 ms
+        total wait           6.100 ms  3.100 ms
+        first answer at      6.100 ms  3.100 ms
+        last read ends at    6.100 ms  6.400 ms
+
+        The lazy restore saved 3.000 ms, or 49.1% of the wait.
+        faults: 0, and the longest took 0.000 ms
+        late pages dropped: 0
+        checksum of the bytes that the process read: 03ce5f19
+
+        """,
+    }
+  })
+}
+
 const bad_table = "image: the image's header or table is damaged"
 
 test "a half-finished copy of an image is refused" with scenarios {
