@@ -8,6 +8,9 @@
 //            the pages of the opening batch, and then all the others (see layout.stet)
 //            the pages' checksums (see checksums.stet)
 //
+// The first four fields are the header, all that comes before the first page is the head, and all
+// that comes after the last is the tail. The head has a CRC, and a checksum is always a page's.
+//
 // An image that begins with "LAZYIMG1" is the same, but has no checksums at its end.
 //
 // An image with a warm list begins with "LAZYWARM". It has the list's pages after the batch's, and
@@ -28,15 +31,16 @@ import ./pages { PageCount, is_same_page, page_size }
 import ./plan { Plan }
 import ./warm_table
 
-// The CRC leaves out the magic. So one changed byte mustn't turn a format into another whose images
-// have the same size.
+// The head's CRC leaves out the magic. So one changed byte mustn't turn a format into another whose
+// images have the same size.
 pub table Format | magic: Str | has_checksums: Bool {
   unchecked      | "LAZYIMG1" | false
   checked        | "LAZYIMG2" | true
   warm           | "LAZYWARM" | true
 }
 
-const checksum_at = 8
+const magic_size = 8
+const head_crc_at = 8
 const page_count_at = 12
 const table_size_at = 16
 const table_at = 24
@@ -61,6 +65,11 @@ fn Format.tail_size(self, page_count: PageCount) -> Size {
   if @has_checksums { checksums.encoded_size(page_count) } else { 0 }
 }
 
+// Returns the format whose magic these bytes begin with.
+fn format_marked_on(bytes: [u8]) -> Format? {
+  Format.all.first_where(format => bytes.starts_with(format.magic))
+}
+
 // The format that `write` uses.
 fn format_for(plan: Plan) -> Format {
   claim result.has_checksums
@@ -79,18 +88,18 @@ spec fn head_size_for(table_size: Int) -> Int {
   (table_at + table_size + page_size - 1) / page_size * page_size
 }
 
-// Whether the checksum in these bytes is that of the rest of their head.
-spec fn has_checksum(bytes: [u8], head_size: Int) -> Bool {
+// Whether the CRC in these bytes' header is that of the rest of their head.
+spec fn has_head_crc(bytes: [u8], head_size: Int) -> Bool {
   table_at <= head_size <= bytes.size
-    and bytes.load_le32(checksum_at) == crc.crc32c_of(0, bytes[page_count_at..head_size])
+    and bytes.load_le32(head_crc_at) == crc.crc32c_of(0, bytes[page_count_at..head_size])
 }
 
 // Whether these bytes begin with the header and the tables for that plan.
 pub spec fn has_head(bytes: [u8], format: Format, plan: Plan) -> Bool {
   tables = tables_of(plan)
-  has_checksum(bytes, head_size_for(tables.size))
+  has_head_crc(bytes, head_size_for(tables.size))
     and (format is :warm) == (plan.warm.size > 0)
-    and bytes[..checksum_at] == format.magic
+    and bytes[..magic_size] == format.magic
     and bytes.load_le32(page_count_at) == plan.page_count()
     and bytes.load_le64(table_size_at) == tables.size
     and bytes[table_at..table_at + tables.size] == tables
@@ -130,22 +139,16 @@ pub spec fn is_image_of(bytes: [u8], format: Format, snapshot: [u8], plan: Plan)
     }
 }
 
-// Whether a file's size and checksums are the ones that its header gives, leaving aside its pages.
+// Whether a file's size, its head's CRC and its tail are right for its header. This leaves aside
+// its pages.
 spec fn is_intact(bytes: [u8]) -> Bool {
   if bytes.size < table_at { return false }
   head_size = head_size_for(bytes.load_le64(table_size_at))
   page_count = bytes.load_le32(page_count_at)
-  format = if bytes[..checksum_at] == Format.checked.magic {
-    Format.checked
-  } else if bytes[..checksum_at] == Format.warm.magic {
-    Format.warm
-  } else {
-    Format.unchecked
+  has_head_crc(bytes, head_size) and any format: Format {
+    bytes[..magic_size] == format.magic
+      and has_tail(bytes, format, head_size + page_count * page_size, page_count)
   }
-
-  bytes[..checksum_at] == format.magic
-    and has_checksum(bytes, head_size)
-    and has_tail(bytes, format, head_size + page_count * page_size, page_count)
 }
 
 // Changing any one byte that isn't in a page leaves a file that `open` refuses.
@@ -199,16 +202,15 @@ pub fn count_pages(snapshot: io.File) -> PageCount {
   }
 
   if snapshot.stat().kind is not :file { fail Problem.not_a_file }
-  if is_image(snapshot) { fail Problem.already_packed }
+  if begins_as_image(snapshot) { fail Problem.already_packed }
   size = snapshot.size()
   if size % page_size != 0 { fail Problem.partial_page }
   PageCount.of(size / page_size) else fail Problem.too_large
 }
 
 // This goes by the magic alone, since all the rest may be damaged or missing.
-fn is_image(file: io.File) -> Bool {
-  magic = file.read_exact(0, checksum_at) else return false
-  Format.all.any(known => magic == known.magic)
+fn begins_as_image(file: io.File) -> Bool {
+  file.read_exact(0, magic_size) is some(start) and format_marked_on(start) is not none
 }
 
 // Passes the image to `add`, a piece at a time. The result is all of those pieces, for proofs.
@@ -221,7 +223,7 @@ pub fn write(snapshot: io.File, plan: Plan, add: fn([u8]) fails io.Error) -> Pro
   }
 
   // The snapshot was checked before the traces were read, which may have been a while ago.
-  if snapshot.size() != plan.page_count() * page_size or is_image(snapshot) {
+  if snapshot.size() != plan.page_count() * page_size or begins_as_image(snapshot) {
     fail snapshot.error(:changed)
   }
 
@@ -313,11 +315,11 @@ fn encode_head(plan: Plan) -> List<u8> {
 
   tables = encode_tables(plan)
   var head = List.filled((table_at + tables.size).round_up(page_size), u8(0))
-  head[..checksum_at].copy_from(format_for(plan).magic)
+  head[..magic_size].copy_from(format_for(plan).magic)
   head.store_le32(page_count_at, u32(plan.page_count()))
   head.store_le64(table_size_at, u64(tables.size))
   head[table_at..table_at + tables.size].copy_from(tables)
-  head.store_le32(checksum_at, crc.crc32c(0, head[page_count_at..]))
+  head.store_le32(head_crc_at, crc.crc32c(0, head[page_count_at..]))
   head
 }
 
@@ -407,8 +409,7 @@ data Head { format: Format, size: Size, plan: Plan }
 
 fn read_head(file: io.File) -> Head {
   header = file.read_exact(0, table_at) else fail Problem.not_an_image
-  format =
-    Format.all.first_where(known => header.starts_with(known.magic)) else fail Problem.not_an_image
+  format = format_marked_on(header) else fail Problem.not_an_image
 
   // The sizes are checked against the file's before any memory is allocated for them.
   page_count = Int(header.load_le32(page_count_at))
@@ -419,7 +420,7 @@ fn read_head(file: io.File) -> Head {
   }
 
   head = file.read_exact(0, head_size) else fail file.error(:changed)
-  if crc.crc32c(0, head[page_count_at..]) != header.load_le32(checksum_at) {
+  if crc.crc32c(0, head[page_count_at..]) != header.load_le32(head_crc_at) {
     fail Problem.damaged_table
   }
 

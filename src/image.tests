@@ -75,7 +75,7 @@ test "damage is noticed all through a table that's longer than a page" {
   expect open(file_of(bytes)) fails Problem.damaged_table
 }
 
-test "neither format is taken for the other" {
+test "an image with checksums isn't taken for one without, or the reverse" {
   var bytes = packed(List.filled(each(0, 3), true))
   bytes[7] = '1'
   expect open(file_of(bytes)) fails Problem.wrong_size
@@ -111,21 +111,21 @@ test "an image of the wrong size is refused" {
   expect open(file_of(bytes + [0])) fails Problem.wrong_size
 }
 
-test "an impossible table is refused even if its checksum is right" {
+test "an impossible table is refused even if the head's CRC is right" {
   var bytes = packed([false, true])
   bytes[table_at + 1] = 2
-  bytes.store_le32(checksum_at, crc.crc32c(0, bytes[page_count_at..page_size]))
+  bytes.store_le32(head_crc_at, crc.crc32c(0, bytes[page_count_at..page_size]))
   expect open(file_of(bytes)) fails Problem.damaged_table
 }
 
 // The list's second run is page 3 alone. It becomes the first run's page, the batch's, one past the
 // end, or a run down into the first or up past the end. Or the batch's table swallows too much.
-test "an impossible list is refused even if its checksum is right" {
+test "an impossible list is refused even if the head's CRC is right" {
   var bytes = packed([true, false, false, false, false], [1, 3])
   expect bytes[table_at..table_at + 7] == [2, 0, 1, 1, 0, 3, 0]
   (at, byte) = each((5, 1), (5, 0), (5, 5), (6, 0x7e), (6, 2), (0, 7))
   bytes[table_at + at] = u8(byte)
-  bytes.store_le32(checksum_at, crc.crc32c(0, bytes[page_count_at..page_size]))
+  bytes.store_le32(head_crc_at, crc.crc32c(0, bytes[page_count_at..page_size]))
   expect open(file_of(bytes)) fails Problem.damaged_table
 }
 
