@@ -5,21 +5,17 @@ import io
 import ./checksums
 import ./image_format {
   Format, checksums_in, decode_tables, encode_head, format_for, format_marked_on, head_crc_at,
-  head_size_of, is_image_of, is_intact, is_whole_image, magic_size, page_count_at, table_at,
-  table_size_at,
+  head_size_of, is_image_of, is_intact, is_whole_image, page_count_at, table_at, table_size_at,
 }
 import ./inputs { check_unchanged }
 import ./layout { Layout }
 import ./pages { PageCount, is_same_page, page_size }
 import ./plan { Plan }
+import ./snapshots { begins_as_image, is_marked }
 
 const copy_buffer_pages = 256
 
 pub table Problem | message: Str {
-  not_a_file      | "a snapshot has to be a regular file"
-  partial_page    | "a snapshot's size has to be a multiple of 4096 bytes"
-  too_large       | "a snapshot has to be smaller than 16 TiB"
-  already_packed  | "this is an image made by `pack`, and not a snapshot"
   not_an_image    | "this isn't an image made by `pack`"
   wrong_size      | "the image isn't the size that its header gives"
   damaged_table   | "the image's header or table is damaged"
@@ -27,34 +23,6 @@ pub table Problem | message: Str {
 
 // The address is the page's in memory.
 pub data DamagedPage { address: Int }
-
-// Whether these bytes begin as an image does, whatever follows.
-spec fn is_marked(bytes: [u8]) -> Bool {
-  any format: Format { bytes.starts_with(format.magic) }
-}
-
-// Returns how many pages a snapshot has. It's a plain dump of memory, starting at address 0.
-pub fn count_pages(snapshot: io.File) -> PageCount {
-  claim never uses files except [files.read]
-
-  // No image is taken for a snapshot, however damaged it is, and nothing else is called one.
-  claim every contents: List<u8> {
-    if io.holds(snapshot.name, contents) {
-      if is_marked(contents) { fails } else { never fails Problem.already_packed }
-    }
-  }
-
-  if snapshot.stat().kind is not :file { fail Problem.not_a_file }
-  if begins_as_image(snapshot) { fail Problem.already_packed }
-  size = snapshot.size()
-  if size % page_size != 0 { fail Problem.partial_page }
-  PageCount.of(size / page_size) else fail Problem.too_large
-}
-
-// This goes by the magic alone, since all the rest may be damaged or missing.
-fn begins_as_image(file: io.File) -> Bool {
-  file.read_exact(0, magic_size) is some(start) and format_marked_on(start) is not none
-}
 
 // Passes the image to `add`, a piece at a time. The result is all of those pieces, for proofs.
 pub fn write(snapshot: io.File, plan: Plan, add: fn([u8]) fails io.Error) -> ProofOnly<List<u8>> {

@@ -3,12 +3,12 @@ import ./helpers { plan_from, plan_of, sample_snapshot }
 
 with Fs, Disk, FileInfo, FileControl = FakeDisk.new()
 
-fn file_of(contents: [u8]) -> io.File {
+pub fn file_of(contents: [u8]) -> io.File {
   io.save("file", contents)
   io.open("file")
 }
 
-fn packed(in_batch: [Bool], warm: [u32] = []) -> List<u8> {
+pub fn packed(in_batch: [Bool], warm: [u32] = []) -> List<u8> {
   var bytes = List<u8>()
   plan = plan_of(in_batch, warm)
   _ = write(file_of(sample_snapshot(in_batch.size)), plan, piece => bytes.extend(piece))
@@ -127,27 +127,4 @@ test "an impossible list is refused even if the head's CRC is right" {
   bytes[table_at + at] = u8(byte)
   bytes.store_le32(head_crc_at, crc.crc32c(0, bytes[page_count_at..page_size]))
   expect open(file_of(bytes)) fails Problem.damaged_table
-}
-
-test "an image with a warm list isn't a snapshot" {
-  expect count_pages(file_of(packed([false, false], [1]))) fails Problem.already_packed
-}
-
-test "a snapshot has whole pages" {
-  expect count_pages(file_of(sample_snapshot(2))) == 2
-  expect count_pages(file_of("abc")) fails Problem.partial_page
-}
-
-test "a file that begins with a magic isn't a snapshot, whatever follows" (rest: List<u8>) {
-  var bytes = concat([each("LAZYIMG1", "LAZYIMG2", "LAZYWARM"), rest])
-  if each(true, false) { bytes.grow_to(bytes.size.round_up(page_size), 0) }
-  expect count_pages(file_of(bytes)) fails Problem.already_packed
-}
-
-test "memory that only resembles an image is still a snapshot" (in_batch: List<Bool>) {
-  image = packed(in_batch)
-  pages = image.size / page_size
-  expect count_pages(file_of(sample_snapshot(1) + image)) == pages + 1
-  start = each("LAZYIMG3", "LAZYWARN", "lAZYIMG2")
-  expect count_pages(file_of(concat([start, image[start.size..]]))) == pages
 }

@@ -14,6 +14,7 @@ import ./pages { PageCount, page_size }
 import ./plan { Plan }
 import ./report
 import ./restore { Restore }
+import ./snapshots
 import ./storage { Speed }
 import ./trace { Event }
 import ./warm_list
@@ -97,13 +98,13 @@ fn pack(snapshot_file: cli.File, traces: [cli.File], options: PackOptions) -> Te
 
   // Only a file that has been accepted as a snapshot is packed.
   claim before image.write(packed, _, _) {
-    any image.count_pages(counted) returned _ { counted.name == packed.name }
+    any snapshots.count_pages(counted) returned _ { counted.name == packed.name }
   }
 
   refuse_to_overwrite([snapshot_file] + traces, options.out)
 
   snapshot = io.open(snapshot_file.path())
-  page_count = image.count_pages(snapshot) catch image.Problem(problem) {
+  page_count = snapshots.count_pages(snapshot) catch snapshots.Problem(problem) {
     fail BadInput { place: "{snapshot_file}", message: problem.message }
   }
 
