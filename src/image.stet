@@ -1,19 +1,16 @@
-// Writes and reads an image. image_format.stet says what's in one.
+// Opens an image, and reads and checks its pages. image_format.stet says what's in one.
 
 import crc
 import io
 import ./checksums
 import ./image_format {
-  Format, checksums_in, decode_tables, encode_head, format_for, format_marked_on, head_crc_at,
-  head_size_of, is_image_of, is_intact, is_whole_image, page_count_at, table_at, table_size_at,
+  Format, checksums_in, decode_tables, format_marked_on, head_crc_at, head_size_of, is_image_of,
+  is_intact, is_whole_image, page_count_at, table_at, table_size_at,
 }
-import ./inputs { check_unchanged }
+import ./inputs { check_unchanged, read_fully }
 import ./layout { Layout }
 import ./pages { PageCount, is_same_page, page_size }
 import ./plan { Plan }
-import ./snapshots { begins_as_image, is_marked }
-
-const copy_buffer_pages = 256
 
 pub table Problem | message: Str {
   not_an_image    | "this isn't an image made by `pack`"
@@ -23,102 +20,6 @@ pub table Problem | message: Str {
 
 // The address is the page's in memory.
 pub data DamagedPage { address: Int }
-
-// Passes the image to `add`, a piece at a time. The result is all of those pieces, for proofs.
-pub fn write(snapshot: io.File, plan: Plan, add: fn([u8]) fails io.Error) -> ProofOnly<List<u8>> {
-  claim never uses files except [files.read, add]
-  claim every contents: List<u8> {
-    if succeeds and io.holds(snapshot.name, contents) {
-      is_image_of(result, format_for(plan), contents, plan) and not is_marked(contents)
-    }
-  }
-
-  // The snapshot was checked before the traces were read, which may have been a while ago.
-  if snapshot.size() != plan.page_count() * page_size or begins_as_image(snapshot) {
-    fail snapshot.error(:changed)
-  }
-
-  var written: ProofOnly<List<u8>> = proof_only([])
-  put(encode_head(plan), edit written, add)
-  spec head = written
-  layout = Layout(plan)
-  var buffer = List.filled(copy_buffer_pages * page_size, u8(0))
-  var by_page = List.filled(plan.page_count(), u64(0))
-  var first = 0
-  while first < layout.page_count() {
-    invariant 0 <= first <= plan.page_count() and buffer.size == copy_buffer_pages * page_size
-    invariant by_page.size == plan.page_count()
-    invariant written.size == head.size + first * page_size and written[..head.size] == head
-    invariant every contents: List<u8> {
-      if io.holds(snapshot.name, contents) {
-        contents.size == plan.page_count() * page_size and every slot in 0..first {
-          is_same_page(written[head.size..], slot, contents, layout.page_in[slot])
-            and checksums.is_for_page(by_page[layout.page_in[slot]], contents, layout.page_in[slot])
-        }
-      }
-    }
-
-    count = min(copy_buffer_pages, layout.page_count() - first)
-    gather(snapshot, layout, first, edit buffer[..count * page_size])
-    note_checksums(layout, first, buffer[..count * page_size], edit by_page)
-    put(buffer[..count * page_size], edit written, add)
-    first += count
-  }
-
-  put(checksums.encode(by_page), edit written, add)
-  written
-}
-
-// Takes the pages for the slots from `first` on, and puts each one's checksum at its address.
-fn note_checksums(layout: Layout, first: Size, bytes: [u8], edit by_page: [u64]) {
-  require first + bytes.size / page_size <= layout.page_in.size, by_page.size == layout.page_in.size
-  claim every slot, page in layout.page_in {
-    if first <= slot < first + bytes.size / page_size {
-      checksums.is_for_page(by_page[page], bytes, slot - first)
-    } else {
-      by_page[page] == old by_page[page]
-    }
-  }
-
-  for i in 0..bytes.size / page_size {
-    by_page[layout.page_in[first + i]] =
-      checksums.of_page(bytes[i * page_size..(i + 1) * page_size])
-  }
-}
-
-// Every piece has to go through here, so that what's proved of `written` is true of the file.
-fn put(piece: [u8], edit written: ProofOnly<List<u8>>, add: fn([u8]) fails io.Error) {
-  add(piece)
-  written = proof_only(written + piece)
-}
-
-// Fills `into` with the pages for the slots from `first` on, with one read for each run of
-// neighbors.
-fn gather(snapshot: io.File, layout: Layout, first: Size, edit into: [u8]) {
-  claim every contents: List<u8> {
-    if succeeds and io.holds(snapshot.name, contents) {
-      every i in 0..into.size / page_size {
-        first + i < layout.page_in.size
-          and is_same_page(into, i, contents, layout.page_in[first + i])
-      }
-    }
-  }
-
-  count = into.size / page_size
-  var done = 0
-  while done < count {
-    invariant every contents: List<u8> {
-      if io.holds(snapshot.name, contents) {
-        every i in 0..done { is_same_page(into, i, contents, layout.page_in[first + i]) }
-      }
-    }
-
-    length = layout.run_length(first + done, count - done)
-    address = Int(layout.page_in[first + done]) * page_size
-    read_fully(snapshot, address, edit into[done * page_size..(done + length) * page_size])
-    done += length
-  }
-}
 
 pub type Image {
   file: io.File,
@@ -218,7 +119,7 @@ pub spec fn Image.stores(self, contents: [u8], snapshot: [u8]) -> Bool {
     }
 }
 
-// An image that `write` made, and that `open` has read the head of, leads back to the snapshot.
+// An image that's been written, and that `open` has read the head of, leads back to the snapshot.
 pub proof fn reads_back(image: Image, contents: [u8], format: Format, snapshot: [u8], plan: Plan) {
   require is_image_of(contents, format, snapshot, plan)
   require image.is_opened_from(contents, format, plan)
@@ -333,14 +234,3 @@ fn Image.first_damaged_page(self, first: PageCount, bytes: [u8]) -> PageCount? {
 // Call this after the last read. If the file has been rewritten since it was opened, the pages may
 // not be the ones that its table was made for.
 pub fn Image.fail_if_changed(self) { check_unchanged(@file, @opened_as) }
-
-// The file's size has been checked, so it can only end early if it has changed since.
-fn read_fully(file: io.File, at: Int, edit into: [u8]) {
-  claim every contents: List<u8> {
-    if succeeds and into.size > 0 and io.holds(file.name, contents) {
-      0 <= at <= contents.size - into.size and into == contents[at..at + into.size]
-    }
-  }
-
-  if file.read_at(at, edit into) < into.size { fail file.error(:changed) }
-}

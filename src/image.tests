@@ -1,5 +1,6 @@
 import system { FakeDisk }
 import ./helpers { plan_from, plan_of, sample_snapshot }
+import ./image_writer
 
 with Fs, Disk, FileInfo, FileControl = FakeDisk.new()
 
@@ -11,7 +12,11 @@ pub fn file_of(contents: [u8]) -> io.File {
 pub fn packed(in_batch: [Bool], warm: [u32] = []) -> List<u8> {
   var bytes = List<u8>()
   plan = plan_of(in_batch, warm)
-  _ = write(file_of(sample_snapshot(in_batch.size)), plan, piece => bytes.extend(piece))
+  _ = image_writer.write(
+    file_of(sample_snapshot(in_batch.size)),
+    plan,
+    piece => bytes.extend(piece),
+  )
   bytes
 }
 
@@ -65,7 +70,7 @@ test "a flipped bit in the header, the table or the padding is noticed" {
 }
 
 test "damage is noticed all through a table that's longer than a page" {
-  var bytes = encode_head(plan_of(List.filled_by(4100, page => page % 2 == 0)))
+  var bytes = image_format.encode_head(plan_of(List.filled_by(4100, page => page % 2 == 0)))
   bytes.grow_by(4100 * page_size, 0)
   bytes.extend(checksums.encode(List.filled(4100, u64(0))))
   expect open(file_of(bytes)).head_size == 2 * page_size

@@ -53,7 +53,7 @@ pub fn format_marked_on(bytes: [u8]) -> Format? {
   Format.all.first_where(format => bytes.starts_with(format.magic))
 }
 
-// The format that `image.write` uses.
+// The format that `image_writer.write` uses.
 pub fn format_for(plan: Plan) -> Format {
   claim result.has_checksums
 

@@ -1,4 +1,4 @@
-// Reads an input's lines, and notices an input that another program changes while it's being read.
+// Reads an input, and notices one that another program changes while it's being read.
 
 import io
 
@@ -29,4 +29,15 @@ pub fn each_line<E>(file: io.File, handle: fn([u8]) fails E) -> Int {
 // This goes by the file's size and time. A pipe passes, since what it has given can't change.
 pub fn check_unchanged(file: io.File, opened_as: io.Stat) {
   if opened_as.kind is :file and file.stat() != opened_as { fail file.error(:changed) }
+}
+
+// This is for a file whose size has been checked, which can only end early if it has changed since.
+pub fn read_fully(file: io.File, at: Int, edit into: [u8]) {
+  claim every contents: List<u8> {
+    if succeeds and into.size > 0 and io.holds(file.name, contents) {
+      0 <= at <= contents.size - into.size and into == contents[at..at + into.size]
+    }
+  }
+
+  if file.read_at(at, edit into) < into.size { fail file.error(:changed) }
 }

@@ -7,6 +7,7 @@ import ./batch { MinStarts, Tally }
 import ./byte_size { ByteSize }
 import ./gaps
 import ./image
+import ./image_writer
 import ./inputs { check_unchanged, each_line }
 import ./memory { Memory }
 import ./outputs { PermissionsChanged }
@@ -70,7 +71,7 @@ type OutputIsInput {}
 
 fn pack(snapshot_file: cli.File, traces: [cli.File], options: PackOptions) -> Text {
   // The batch that's written is the best for these traces and options, with its gaps filled.
-  claim before image.write(_, plan, _) {
+  claim before image_writer.write(_, plan, _) {
     any learn(files, _) returned tally {
       any Tally.best_batch(_, _, _) returned best {
         files == traces
@@ -82,22 +83,22 @@ fn pack(snapshot_file: cli.File, traces: [cli.File], options: PackOptions) -> Te
   }
 
   // Whatever is added to it, the process never waits for more pages than the budget allows.
-  claim before image.write(_, plan, _) {
+  claim before image_writer.write(_, plan, _) {
     plan.in_batch.count(is_chosen => is_chosen) * page_size <= options.budget.bytes
   }
 
   // The warm list is the best for that batch.
-  claim before image.write(_, plan, _) {
+  claim before image_writer.write(_, plan, _) {
     any learn(files, _) returned tally {
       files == traces
         and warm_list.is_best(plan.warm, plan.in_batch, tally.history, options.warm.bytes)
     }
   }
 
-  claim if succeeds { image.write returned _ }
+  claim if succeeds { image_writer.write returned _ }
 
   // Only a file that has been accepted as a snapshot is packed.
-  claim before image.write(packed, _, _) {
+  claim before image_writer.write(packed, _, _) {
     any snapshots.count_pages(counted) returned _ { counted.name == packed.name }
   }
 
@@ -115,7 +116,7 @@ fn pack(snapshot_file: cli.File, traces: [cli.File], options: PackOptions) -> Te
   warm = warm_list.choose(tally, in_batch, options.warm.bytes)
   plan = Plan.checked(in_batch, warm) else panic("the list has each page once, and not the batch's")
   outputs.save(options.out.path(), add => {
-    _ = snapshot.fail_if_changed(() => image.write(snapshot, plan, add))
+    _ = snapshot.fail_if_changed(() => image_writer.write(snapshot, plan, add))
   })
 
   report.of_pack(tally, plan, filled)
