@@ -4,11 +4,27 @@ import io
 
 const byte_order_mark = "\u{feff}"
 
+// `place` is a file's name, with the line's number if it has lines.
+pub data BadInput { place: Text, message: Text }
+
+// Passes `read` a reader of a file or a pipe, and then checks that the file hasn't changed.
+pub fn with_reader<E>(path: Path, read: fn(edit io.Reader) fails E) {
+  file = io.open(path)
+  opened_as = file.stat()
+  {
+    var reader = file.reader()
+    read(edit reader)
+  } catch failure {
+    check_unchanged(file, opened_as)  // Parts of two good versions could look like a bad one.
+    fail failure
+  }
+
+  check_unchanged(file, opened_as)
+}
+
 // Passes on each line without its LF, but with every CR. `io.Reader.each_line` drops the CR of a
 // CR LF, and then a line that ended in CR CR LF looks like one whose CR was the file's last byte.
-// Returns how many bytes there were, which a pipe can't tell beforehand.
-pub fn each_line<E>(file: io.File, handle: fn([u8]) fails E) -> Int {
-  var reader = file.reader()
+pub fn each_line<E>(edit reader: io.Reader, handle: fn([u8]) fails E) {
   _ = reader.fill(byte_order_mark.size)
   if reader.buffered().starts_with(byte_order_mark) { reader.skip(byte_order_mark.size) }
 
@@ -23,7 +39,6 @@ pub fn each_line<E>(file: io.File, handle: fn([u8]) fails E) -> Int {
   }
 
   if length > 0 { handle(reader.buffered()) }
-  reader.position() + length
 }
 
 // This goes by the file's size and time. A pipe passes, since what it has given can't change.

@@ -7,6 +7,9 @@ test "a line arrives whole, with its CR, wherever a read ends" {
   expected: List<Text> = ["{"x".repeat(each(0, 4094, 4095, 4096, 200_000))}\r", "", "last\r"]
   io.save("file", expected.join("\n") + each("", "\n"))
   var lines = List<Text>()
-  size = each_line(io.open("file"), line => lines.push(line.utf8_lossy()))
-  expect lines == expected and size == io.read("file").size
+  with_reader(
+    "file",
+    (edit reader) => each_line(edit reader, line => lines.push(line.utf8_lossy())),
+  )
+  expect lines == expected
 }

@@ -8,16 +8,16 @@ import ./byte_size { ByteSize }
 import ./gaps
 import ./image
 import ./image_writer
-import ./inputs { check_unchanged, each_line }
+import ./inputs { BadInput }
 import ./memory { Memory }
 import ./outputs { PermissionsChanged }
-import ./pages { PageCount, page_size }
+import ./pages { page_size }
 import ./plan { Plan }
 import ./report
 import ./restore { Restore }
 import ./snapshots
 import ./storage { Speed }
-import ./trace { Event }
+import ./trace_files { each_event, learn }
 import ./warm_list
 
 // Starts a saved process before its memory has loaded.
@@ -65,8 +65,6 @@ RestoreOptions is cli.Cli {
   read_ahead as "--read-ahead SIZE"
 }
 
-// `place` is a file's name, with the line's number if it has lines.
-type BadInput { place: Text, message: Text }
 type OutputIsInput {}
 
 fn pack(snapshot_file: cli.File, traces: [cli.File], options: PackOptions) -> Text {
@@ -122,23 +120,6 @@ fn pack(snapshot_file: cli.File, traces: [cli.File], options: PackOptions) -> Te
   report.of_pack(tally, plan, filled)
 }
 
-fn learn(traces: [cli.File], page_count: PageCount) -> Tally {
-  claim if succeeds {
-    result.history.size == traces.size and result.needed_by.size == page_count
-  }
-
-  var tally = Tally(page_count)
-  for file in traces {
-    tally.begin_start()
-    size = each_event(file, page_count, event => tally.note(event))
-    if size == 0 {
-      fail BadInput { place: "{file}", message: "the trace is empty" }
-    }
-  }
-
-  tally
-}
-
 fn replay(image_file: cli.File, trace_file: cli.File, options: RestoreOptions) -> Text {
   // The replay has the image's own layout and head, and only gets events that fit its memory.
   claim before Restore.new(layout, head_size, _, _, _, _) {
@@ -179,7 +160,7 @@ fn replay(image_file: cli.File, trace_file: cli.File, options: RestoreOptions) -
   )
 
   page_count = source.layout.page_count()
-  _ = each_event(trace_file, page_count, event => {
+  each_event(trace_file, page_count, event => {
     restore.apply(event, (slot, edit into) => source.read_slots(slot, edit into))
   })
 
@@ -199,27 +180,6 @@ fn save_memory(memory: Memory, path: Path) {
 
 fn refuse_to_overwrite(inputs: [cli.File], out: cli.File) {
   if inputs.any(input => io.is_same_file(input.path(), out.path())) { fail OutputIsInput {} }
-}
-
-// Reads a trace a line at a time, so that its length doesn't matter. Returns its size in bytes.
-fn each_event<E>(file: cli.File, page_count: PageCount, handle: fn(Event) fails E) -> Int {
-  input = io.open(file.path())
-  opened_as = input.stat()
-  var parser = trace.Parser(page_count), line_number = 0
-  size = each_line(input, line => {
-    line_number += 1
-    event = parser.parse(line) catch problem {
-      fail BadInput { place: "{file}:{line_number}", message: problem.message }
-    }
-
-    if event is some(happened) { handle(happened) }
-  }) catch failure {
-    check_unchanged(input, opened_as)  // Parts of two good traces could look like a bad one.
-    fail failure
-  }
-
-  check_unchanged(input, opened_as)
-  size
 }
 
 fn run(command: Command) -> Text {
