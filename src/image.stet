@@ -12,14 +12,17 @@ import ./layout { Layout }
 import ./pages { PageCount, is_same_page, page_size }
 import ./plan { Plan }
 
-pub table Problem | message: Str {
-  not_an_image    | "this isn't an image made by `pack`"
-  wrong_size      | "the image isn't the size that its header gives"
-  damaged_table   | "the image's header or table is damaged"
-}
+// A damaged page's address is the one in memory.
+pub type Problem = not_an_image | wrong_size | damaged_table | damaged_page(address: Int)
 
-// The address is the page's in memory.
-pub data DamagedPage { address: Int }
+pub fn Problem.message(self) -> Text {
+  match self {
+    :not_an_image => "this isn't an image made by `pack`"
+    :wrong_size => "the image isn't the size that its header gives"
+    :damaged_table => "the image's header or table is damaged"
+    :damaged_page(address) => "the page at 0x{address.hex(1)} is damaged"
+  }
+}
 
 pub type Image {
   file: io.File,
@@ -197,7 +200,7 @@ pub fn Image.read_slots(self, first: PageCount, edit into: [u8]) {
   read_fully(@file, @head_size + first * page_size, edit into)
   if @first_damaged_page(first, into) is some(page) {
     @fail_if_changed()  // A good page of another image would look like a damaged one.
-    fail DamagedPage { address: page * page_size }
+    fail Problem.damaged_page(page * page_size)
   }
 
   prove every contents: List<u8> {

@@ -103,10 +103,7 @@ fn pack(snapshot_file: cli.File, traces: [cli.File], options: PackOptions) -> Te
   refuse_to_overwrite([snapshot_file] + traces, options.out)
 
   snapshot = io.open(snapshot_file.path())
-  page_count = snapshots.count_pages(snapshot) catch snapshots.Problem(problem) {
-    fail BadInput { place: "{snapshot_file}", message: problem.message }
-  }
-
+  page_count = snapshots.count_pages(snapshot)
   tally = learn(traces, page_count)
   best = tally.best_batch(options.budget.bytes, options.min_starts)
   filled = gaps.fill(best, tally.needed_by, options.fill_gaps.bytes, options.budget.bytes)
@@ -140,10 +137,7 @@ fn replay(image_file: cli.File, trace_file: cli.File, options: RestoreOptions) -
 
   if options.out is some(out) { refuse_to_overwrite([image_file, trace_file], out) }
 
-  source = image.open(io.open(image_file.path())) catch image.Problem(problem) {
-    fail BadInput { place: "{image_file}", message: problem.message }
-  }
-
+  source = image.open(io.open(image_file.path()))
   if source.checksums is none {
     warn("{image_file}: this image has no checksums, so its pages are unchecked")
   }
@@ -182,13 +176,17 @@ fn refuse_to_overwrite(inputs: [cli.File], out: cli.File) {
   if inputs.any(input => io.is_same_file(input.path(), out.path())) { fail OutputIsInput {} }
 }
 
+// A snapshot's or an image's problems get their file's name here.
 fn run(command: Command) -> Text {
   match command {
-    :pack(snapshot, traces, options) => pack(snapshot, traces, options)
+    :pack(snapshot_file, traces, options) => {
+      pack(snapshot_file, traces, options) catch snapshots.Problem(problem) {
+        fail BadInput { place: "{snapshot_file}", message: problem.message }
+      }
+    }
     :restore(image_file, trace_file, options) => {
-      replay(image_file, trace_file, options) catch image.DamagedPage(page) {
-        message = "the page at 0x{page.address.hex(1)} is damaged"
-        fail BadInput { place: "{image_file}", message }
+      replay(image_file, trace_file, options) catch image.Problem(problem) {
+        fail BadInput { place: "{image_file}", message: problem.message() }
       }
     }
   }
