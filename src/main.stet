@@ -143,27 +143,22 @@ fn replay(image_file: cli.File, trace_file: cli.File, options: RestoreOptions) -
   }
 
   speed = Speed { latency: options.latency, bytes_per_second: options.bandwidth.bytes }
-  background_pages = options.read_size.bytes / page_size
-  var restore = Restore(
+  page_count = source.layout.page_count()
+  finished = restore.run(
     source.layout,
     source.head_size,
     speed,
-    background_pages,
+    options.read_size.bytes / page_size,
     options.read_ahead.bytes / page_size,
     (slot, edit into) => source.read_slots(slot, edit into),
+    handle => each_event(trace_file, page_count, handle),
   )
 
-  page_count = source.layout.page_count()
-  each_event(trace_file, page_count, event => {
-    restore.apply(event, (slot, edit into) => source.read_slots(slot, edit into))
-  })
-
-  restore.finish((slot, edit into) => source.read_slots(slot, edit into))
   source.fail_if_changed()
-  if options.out is some(out) { save_memory(restore.memory, out.path()) }
+  if options.out is some(out) { save_memory(finished.memory, out.path()) }
 
   // Loading everything first takes one read, of a snapshot that needs no header or table.
-  report.of_restore(restore, speed.time_to_read(page_count * page_size))
+  report.of_restore(finished, speed.time_to_read(page_count * page_size))
 }
 
 fn save_memory(memory: Memory, path: Path) {

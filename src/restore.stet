@@ -64,6 +64,23 @@ pub type Restore {
   claim if @in_progress is some(read) { @now < read.done_at }
   claim every method { @layout == old @layout and @speed == old @speed }
 
+// Replays a whole start, whose events come from `each_event`, and then loads the rest of the image.
+// It's inline so that a caller's proofs see these steps. They take minutes otherwise.
+pub inline fn run<E>(
+  take layout: Layout,
+  head_size: Size,
+  speed: Speed,
+  background_pages: ReadPages,
+  ahead_pages: Size,
+  fetch: fn(Size, edit [u8]) fails E,
+  each_event: fn(fn(Event) fails E) fails E,
+) -> Restore {
+  var restore = Restore(layout, head_size, speed, background_pages, ahead_pages, fetch)
+  each_event(event => restore.apply(event, fetch))
+  restore.finish(fetch)
+  restore
+}
+
 // Reads the opening batch, along with the `head_size` bytes of header and table in front of it.
 pub fn Restore.new<E>(
   take layout: Layout,

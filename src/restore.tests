@@ -13,26 +13,20 @@ fn replay(in_batch: [Bool], background_pages: ReadPages, ahead: Size, events: [E
   layout = Layout(plan_of(in_batch))
   stored = layout.page_in.flat_map(page => copy snapshot[Int(page) * page_size..][..page_size])
   var reads = List<(Int, Int)>()
-  var restore = Restore(
+  restore = run(
     layout,
     page_size,
     test_speed,
     background_pages,
     ahead,
-    (first, edit into) => { serve(stored, first, edit into, edit reads) },
+    (first, edit into) => {
+      reads.push((first, into.size / page_size))
+      into.copy_from(stored[first * page_size..][..into.size])
+    },
+    handle => for event in events { handle(event) },
   )
 
-  for event in events {
-    restore.apply(event, (first, edit into) => serve(stored, first, edit into, edit reads))
-  }
-
-  restore.finish((first, edit into) => serve(stored, first, edit into, edit reads))
   Replayed { restore, reads }
-}
-
-fn serve(stored: [u8], first: Size, edit into: [u8], edit reads: List<(Int, Int)>) {
-  reads.push((first, into.size / page_size))
-  into.copy_from(stored[first * page_size..][..into.size])
 }
 
 // Replays lines against ten pages, of which page 0 is the batch, with background reads of three.
