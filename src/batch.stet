@@ -93,7 +93,8 @@ pub fn Tally.note(edit self, event: Event) {
   @history = proof_only(earlier + [latest + [event]])
 }
 
-// The spec's rule for the opening batch, in terms of the starts' events and a budget in bytes.
+// The rule for the batch before its gaps are filled, in terms of the starts' events and a budget in
+// bytes. Filling may then add pages that this would leave out (see gaps.stet).
 pub spec fn is_best_batch(
   in_batch: [Bool],
   starts: [List<Event>],

@@ -5,11 +5,12 @@ import ./pages { page_size }
 // A gap's pages, from `first` up to `end`.
 data Gap { first: Size, end: Size }
 
-pub data Filled {
+// The batch after filling, and what became of the gaps that were small enough.
+pub data Filling {
   in_batch: List<Bool>,
-  gaps: Int = 0,  // How many were added to the batch.
-  pages: Int = 0,
-  unfilled_gaps: Int = 0,  // How many were small enough, but the budget had no room for.
+  filled_gaps: Int = 0,
+  filled_pages: Int = 0,
+  unfilled_gaps: Int = 0,  // The budget had no room for these.
   unfilled_pages: Int = 0,
 }
 
@@ -44,61 +45,62 @@ pub spec fn is_filled(after: [Bool], before: [Bool], largest: Int, budget: Int) 
 }
 
 // Both sizes are in bytes. A gap that the budget can't hold all of is passed over.
-pub fn fill(in_batch: [Bool], needed_by: [u32], largest: Int, budget: Int) -> Filled {
+pub fn fill(in_batch: [Bool], needed_by: [u32], largest: Int, budget: Int) -> Filling {
   require largest >= 0, budget >= 0, in_batch.size == needed_by.size
   claim is_filled(result.in_batch, in_batch, largest, budget)
   claim result.in_batch.count(is_chosen => is_chosen)
-    == in_batch.count(is_chosen => is_chosen) + result.pages
-  claim result.pages == 0 or result.in_batch.count(is_chosen => is_chosen) * page_size <= budget
+    == in_batch.count(is_chosen => is_chosen) + result.filled_pages
+  claim result.filled_pages == 0
+    or result.in_batch.count(is_chosen => is_chosen) * page_size <= budget
   claim if largest < page_size { result.in_batch == in_batch }
 
   // Each gap that's small enough is counted once, as what became of it, and no other gap is.
   spec small = find_gaps(in_batch, largest / page_size)
-  claim result.gaps == small.count(gap => result.in_batch[gap.first])
-  claim result.gaps + result.unfilled_gaps == small.size
-  claim result.pages + result.unfilled_pages == small.sum(gap => gap.end - gap.first)
+  claim result.filled_gaps == small.count(gap => result.in_batch[gap.first])
+  claim result.filled_gaps + result.unfilled_gaps == small.size
+  claim result.filled_pages + result.unfilled_pages == small.sum(gap => gap.end - gap.first)
 
-  var filled = Filled { in_batch: copy in_batch }
-  if largest < page_size { return filled }
+  var filling = Filling { in_batch: copy in_batch }
+  if largest < page_size { return filling }
   spare = budget / page_size - in_batch.count(is_chosen => is_chosen)
   var ranked = find_gaps(in_batch, largest / page_size)
   ranked.sort_by(gap => rank(needed_by[gap.first..gap.end]))
   for done, gap in ranked {
-    invariant filled.in_batch.size == in_batch.size
-    invariant filled.pages == 0 or 0 < filled.pages <= spare
-    invariant filled.in_batch.count(is_chosen => is_chosen)
-      == in_batch.count(is_chosen => is_chosen) + filled.pages
-    invariant filled.gaps == ranked[..done].count(tried => filled.in_batch[tried.first])
-    invariant filled.pages + filled.unfilled_pages
+    invariant filling.in_batch.size == in_batch.size
+    invariant filling.filled_pages == 0 or 0 < filling.filled_pages <= spare
+    invariant filling.in_batch.count(is_chosen => is_chosen)
+      == in_batch.count(is_chosen => is_chosen) + filling.filled_pages
+    invariant filling.filled_gaps == ranked[..done].count(tried => filling.in_batch[tried.first])
+    invariant filling.filled_pages + filling.unfilled_pages
       == ranked[..done].sum(tried => tried.end - tried.first)
     invariant every page in 0..in_batch.size {
-      if filled.in_batch[page] != in_batch[page] {
-        filled.in_batch[page] and any i in 0..done { ranked[i].first <= page < ranked[i].end }
+      if filling.in_batch[page] != in_batch[page] {
+        filling.in_batch[page] and any i in 0..done { ranked[i].first <= page < ranked[i].end }
       }
     }
 
     // Each gap that's been tried is filled whole, or is untouched and still doesn't fit.
     invariant every i in 0..done {
       (every page in ranked[i].first..ranked[i].end {
-        filled.in_batch[page] == filled.in_batch[ranked[i].first]
+        filling.in_batch[page] == filling.in_batch[ranked[i].first]
       })
-        and (filled.in_batch[ranked[i].first]
-          or filled.pages + ranked[i].end - ranked[i].first > spare)
+        and (filling.in_batch[ranked[i].first]
+          or filling.filled_pages + ranked[i].end - ranked[i].first > spare)
     }
 
-    if filled.pages + gap.end - gap.first > spare {
-      filled.unfilled_gaps += 1
-      filled.unfilled_pages += gap.end - gap.first
+    if filling.filled_pages + gap.end - gap.first > spare {
+      filling.unfilled_gaps += 1
+      filling.unfilled_pages += gap.end - gap.first
       continue
     }
 
-    prove every page in gap.first..gap.end { not filled.in_batch[page] }
-    filled.in_batch[gap.first..gap.end].fill(true)
-    filled.gaps += 1
-    filled.pages += gap.end - gap.first
+    prove every page in gap.first..gap.end { not filling.in_batch[page] }
+    filling.in_batch[gap.first..gap.end].fill(true)
+    filling.filled_gaps += 1
+    filling.filled_pages += gap.end - gap.first
   }
 
-  filled
+  filling
 }
 
 // Returns the gaps of at most this many pages, in address order.

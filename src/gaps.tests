@@ -5,10 +5,10 @@ import ./plain { Room, model_pages }
 fn after_filling(picture: Str, largest: Size, budget: Size = 100) -> Text {
   in_batch = picture.bytes.map(mark => mark == '#')
   needed_by = picture.bytes.map(mark => if mark.is_digit() { u32(mark - '0') } else { 0 })
-  filled = fill(in_batch, needed_by, largest * page_size, budget * page_size)
+  filling = fill(in_batch, needed_by, largest * page_size, budget * page_size)
   var drawn = ""
   for page, mark in picture.bytes {
-    drawn.push(if filled.in_batch[page] { '#' } else { mark })
+    drawn.push(if filling.in_batch[page] { '#' } else { mark })
   }
 
   drawn
@@ -53,10 +53,10 @@ test "filling matches a plain version" (
   pages = added.flat_map(gap => copy gap)
   small = plain.small_gap_sizes(chosen, largest)
   needed_by = counts[..].map(count => u32(count))
-  expect fill(in_batch, needed_by, largest * page_size, room * page_size) == Filled {
+  expect fill(in_batch, needed_by, largest * page_size, room * page_size) == Filling {
     in_batch: List.filled_by(model_pages, page => in_batch[page] or pages.has(page)),
-    gaps: added.size,
-    pages: pages.size,
+    filled_gaps: added.size,
+    filled_pages: pages.size,
     unfilled_gaps: small.size - added.size,
     unfilled_pages: small.sum() - pages.size,
   }

@@ -106,15 +106,15 @@ fn pack(snapshot_file: cli.File, traces: [cli.File], options: PackOptions) -> Te
   page_count = snapshots.count_pages(snapshot)
   tally = learn(traces, page_count)
   best = tally.best_batch(options.budget.bytes, options.min_starts)
-  filled = gaps.fill(best, tally.needed_by, options.fill_gaps.bytes, options.budget.bytes)
-  in_batch = filled.in_batch
+  filling = gaps.fill(best, tally.needed_by, options.fill_gaps.bytes, options.budget.bytes)
+  in_batch = filling.in_batch
   warm = warm_list.choose(tally, in_batch, options.warm.bytes)
   plan = Plan.checked(in_batch, warm) else panic("the list has each page once, and not the batch's")
   outputs.save(options.out.path(), add => {
     _ = snapshot.fail_if_changed(() => image_writer.write(snapshot, plan, add))
   })
 
-  report.of_pack(tally, plan, filled)
+  report.of_pack(tally, plan, filling)
 }
 
 fn replay(image_file: cli.File, trace_file: cli.File, options: RestoreOptions) -> Text {

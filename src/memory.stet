@@ -12,10 +12,10 @@ pub type Memory { pub readonly pages: List<Page> }
     if page is :present(bytes) { bytes.size == page_size }
   }
   // Only the process itself can alter a page that it has, or has released.
-  claim every method except [write, release] { only_fills_gaps(old @pages, @pages) }
+  claim every method except [write, release] { alters_only_missing(old @pages, @pages) }
 
 // Whether every page that wasn't missing is just as it was.
-pub spec fn only_fills_gaps(was: [Page], now: [Page]) -> Bool {
+pub spec fn alters_only_missing(was: [Page], now: [Page]) -> Bool {
   now.size == was.size
     and every page in 0..was.size { was[page] is :missing or now[page] == was[page] }
 }

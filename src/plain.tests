@@ -160,7 +160,7 @@ pub data Timeline {
   last_read_ends_at: Int,
   waits: List<Int> = [],  // One for each fault.
   dropped_pages: Int = 0,
-  pages_ahead: List<Int> = [],
+  pages_read_ahead: List<Int> = [],
 
   // The first slot and the length of each. What a fault reads ahead is listed after its own page.
   reads: List<(Int, Int)> = [],
@@ -171,7 +171,7 @@ data Storage {
   order: List<Int>,  // The pages, as the image has them.
   queue: List<Int>,
   background_pages: Int,
-  ahead_pages: Int,
+  read_ahead_limit: Int,
   settled: Set<Int>,  // The pages that have arrived or been released.
   reading: List<Int> = [],
   then_reading: List<Int> = [],  // The rest of a fault's read, which pays no latency.
@@ -195,10 +195,10 @@ fn Storage.tick(edit self, fault: Int?) {
     while @queue.first() is some(page) and @settled.has(page) { _ = @queue.remove(0) }
     if fault is some(page) {
       @begin([page])
-      for next in @order[@slot_of(page) + 1..].first_items(@ahead_pages) {
+      for next in @order[@slot_of(page) + 1..].first_items(@read_ahead_limit) {
         if @settled.has(next) { break }
         @then_reading.push(next)
-        @timeline.pages_ahead.push(next)
+        @timeline.pages_read_ahead.push(next)
       }
     } else if not @queue.is_empty() {
       @begin(copy @queue.first_items(@background_pages))
@@ -219,7 +219,7 @@ fn Storage.tick(edit self, fault: Int?) {
 // Returns how many of the pages that were read ahead this start needed.
 pub fn Timeline.needed_ahead(self, steps: [Step]) -> Int {
   needed_by = count_needs([copy steps])
-  @pages_ahead.count(page => needed_by[page] > 0)
+  @pages_read_ahead.count(page => needed_by[page] > 0)
 }
 
 // Returns the pages as an image stores them.
@@ -235,7 +235,7 @@ pub fn run_timed(
   in_batch: [Bool],
   warm: [Int],
   background_pages: Int,
-  ahead_pages: Int,
+  read_ahead_limit: Int,
   steps: [Step],
 ) -> Timeline {
   batch = stored_order(in_batch, warm).filter(page => in_batch[page])
@@ -245,7 +245,7 @@ pub fn run_timed(
     order: batch + queue,
     queue,
     background_pages,
-    ahead_pages,
+    read_ahead_limit,
     settled: Set.of(batch),
     clock,
     timeline: Timeline { resumed_at: clock, last_read_ends_at: clock },

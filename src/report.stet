@@ -4,13 +4,13 @@ import unicode
 import ./address_table
 import ./batch { Tally }
 import ./byte_size { ByteSize }
-import ./gaps { Filled }
+import ./gaps { Filling }
 import ./pages { page_size }
 import ./plan { Plan }
 import ./restore { Restore }
 import ./storage { Nanos }
 
-pub fn of_pack(tally: Tally, plan: Plan, filled: Filled) -> Text {
+pub fn of_pack(tally: Tally, plan: Plan, filling: Filling) -> Text {
   in_batch = plan.in_batch
   var chosen = 0, needed = 0, all_needs = 0, met_needs = 0
   for page, starts in tally.needed_by {
@@ -29,12 +29,13 @@ pub fn of_pack(tally: Tally, plan: Plan, filled: Filled) -> Text {
     "opening batch  {amount(chosen)}, with a table of {table_size}",
   ]
 
-  if filled.gaps > 0 {
-    lines.push("gaps filled    {filled.gaps.with_commas()}, with {amount(filled.pages)}")
+  if filling.filled_gaps > 0 {
+    (count, pages) = (filling.filled_gaps.with_commas(), amount(filling.filled_pages))
+    lines.push("gaps filled    {count}, with {pages}")
   }
 
-  if filled.unfilled_gaps > 0 {
-    (count, pages) = (filled.unfilled_gaps.with_commas(), amount(filled.unfilled_pages))
+  if filling.unfilled_gaps > 0 {
+    (count, pages) = (filling.unfilled_gaps.with_commas(), amount(filling.unfilled_pages))
     lines.push("gaps unfilled  {count}, with {pages}, for lack of budget")
   }
 
@@ -71,8 +72,9 @@ pub fn of_restore(restore: Restore, eager_wait: Nanos) -> Text {
     "faults: {stats.faults}, and the longest took {millis(stats.longest_fault)}",
   ]
 
-  if restore.ahead_pages > 0 {
-    lines.push("pages read ahead: {stats.pages_ahead}, and the start needed {stats.needed_ahead}")
+  if restore.read_ahead_limit > 0 {
+    (extra, needed) = (stats.pages_read_ahead, stats.needed_ahead)
+    lines.push("pages read ahead: {extra}, and the start needed {needed}")
   }
 
   lines.push("late pages dropped: {stats.dropped_pages}")

@@ -10,7 +10,7 @@
 import crc
 import ./flat
 import ./layout { Layout }
-import ./memory { Memory, only_fills_gaps }
+import ./memory { Memory, alters_only_missing }
 import ./pages { page_size }
 import ./storage { Nanos, Speed, from_micros }
 import ./trace { Event }
@@ -33,8 +33,8 @@ pub data Stats {
   fault_wait: Nanos = 0,
   longest_fault: Nanos = 0,
   faults: Int = 0,
-  pages_ahead: Int = 0,    // The extra pages that faults' reads fetched.
-  needed_ahead: Int = 0,   // Those of them that the process used before releasing them.
+  pages_read_ahead: Int = 0,  // The extra pages that faults' reads fetched.
+  needed_ahead: Int = 0,  // Those of them that the process used before releasing them.
   dropped_pages: Int = 0,  // These arrived when the process already had them, or had released them.
   read_checksum: u32 = 0,  // The CRC-32C of all the bytes that the process has read.
 }
@@ -43,7 +43,7 @@ pub type Restore {
   layout: Layout,
   speed: Speed,
   background_pages: ReadPages,
-  pub readonly ahead_pages: Size,  // The most pages that a fault's read fetches besides its own.
+  pub readonly read_ahead_limit: Size,  // The most pages that a fault fetches after its own.
   pub readonly memory: Memory,
   untouched_ahead: List<Bool>,  // By page: whether it was read ahead, and no event has touched it.
   pub readonly now: Nanos = 0,
@@ -71,11 +71,11 @@ pub inline fn run<E>(
   head_size: Size,
   speed: Speed,
   background_pages: ReadPages,
-  ahead_pages: Size,
+  read_ahead_limit: Size,
   fetch: fn(Size, edit [u8]) fails E,
   each_event: fn(fn(Event) fails E) fails E,
 ) -> Restore {
-  var restore = Restore(layout, head_size, speed, background_pages, ahead_pages, fetch)
+  var restore = Restore(layout, head_size, speed, background_pages, read_ahead_limit, fetch)
   each_event(event => restore.apply(event, fetch))
   restore.finish(fetch)
   restore
@@ -87,7 +87,7 @@ pub fn Restore.new<E>(
   head_size: Size,
   speed: Speed,
   background_pages: ReadPages,
-  ahead_pages: Size,
+  read_ahead_limit: Size,
   fetch: fn(Size, edit [u8]) fails E,
 ) -> Restore {
   // The process resumes with the whole batch, having waited for one read of it and no more.
@@ -109,7 +109,15 @@ pub fn Restore.new<E>(
   memory = Memory(layout.page_count())
   untouched_ahead = List.filled(layout.page_count(), false)
   end = layout.batch_size
-  var restore = Restore { layout, speed, background_pages, ahead_pages, memory, untouched_ahead }
+  var restore = Restore {
+    layout,
+    speed,
+    background_pages,
+    read_ahead_limit,
+    memory,
+    untouched_ahead,
+  }
+
   done_at = speed.time_to_read(head_size + end * page_size)
   restore.deliver(Read { first: 0, end, began_at: 0, done_at }, fetch)
   restore.now = done_at
@@ -218,7 +226,7 @@ fn Restore.fault<E>(edit self, page: Size, fetch: fn(Size, edit [u8]) fails E) {
       and @now <= old (@in_progress?.done_at else @now) + @speed.time_to_read(page_size)
   }
 
-  claim only_fills_gaps(old @memory.pages, @memory.pages)
+  claim alters_only_missing(old @memory.pages, @memory.pages)
   claim if succeeds { keeps_bytes(old @memory, @memory, @layout) }
 
   var ready_at = @now
@@ -255,7 +263,7 @@ fn Restore.read_ahead(edit self, slot: Size, began_at: Nanos) -> Read? {
   }
 
   first = slot + 1
-  limit = min(first + @ahead_pages, @layout.page_count())
+  limit = min(first + @read_ahead_limit, @layout.page_count())
   var end = first
   while end < limit and @memory.is_missing(@layout.page_in[end]) {
     @untouched_ahead[@layout.page_in[end]] = true
@@ -263,19 +271,19 @@ fn Restore.read_ahead(edit self, slot: Size, began_at: Nanos) -> Read? {
   }
 
   if end == first { return none }
-  @stats.pages_ahead += end - first
+  @stats.pages_read_ahead += end - first
   Read { first, end, began_at, done_at: began_at + @speed.time_to_read((end - slot) * page_size) }
 }
 
 // Whether a fault's read, which begins at `slot`, should stop at `end`.
 spec fn Restore.is_whole_read_ahead(self, slot: Int, end: Int) -> Bool {
   extra = end - slot - 1
-  extra <= @ahead_pages and every other, page in @layout.page_in {
+  extra <= @read_ahead_limit and every other, page in @layout.page_in {
     is_missing = page < @memory.pages.size and @memory.pages[page] is :missing
     if slot < other < end {
       is_missing
     } else if other == end {
-      extra == @ahead_pages or not is_missing
+      extra == @read_ahead_limit or not is_missing
     } else {
       true
     }
@@ -286,7 +294,7 @@ spec fn Restore.is_whole_read_ahead(self, slot: Int, end: Int) -> Bool {
 // fault at that very moment goes first.
 fn Restore.run_until<E>(edit self, time: Nanos, fetch: fn(Size, edit [u8]) fails E) {
   require time >= @now
-  claim only_fills_gaps(old @memory.pages, @memory.pages)
+  claim alters_only_missing(old @memory.pages, @memory.pages)
   claim if succeeds { keeps_bytes(old @memory, @memory, @layout) }
 
   @now = time
@@ -305,7 +313,7 @@ pub fn Restore.finish<E>(edit self, fetch: fn(Size, edit [u8]) fails E) {
     every page in @memory.pages { page is not :missing }
   }
 
-  claim only_fills_gaps(old @memory.pages, @memory.pages)
+  claim alters_only_missing(old @memory.pages, @memory.pages)
   claim if succeeds { keeps_bytes(old @memory, @memory, @layout) }
 
   if @in_progress.take() is some(read) { @deliver(read, fetch) }
@@ -340,7 +348,7 @@ fn Restore.deliver<E>(edit self, read: Read, fetch: fn(Size, edit [u8]) fails E)
       or (read.first <= slot < read.end and @memory.pages[page] is :present(_))
   }
 
-  claim only_fills_gaps(old @memory.pages, @memory.pages)
+  claim alters_only_missing(old @memory.pages, @memory.pages)
   claim if succeeds { keeps_bytes(old @memory, @memory, @layout) }
 
   for first in read.first..read.end by buffer_pages {

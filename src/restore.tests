@@ -89,7 +89,8 @@ test "reading ahead stops before a page that isn't missing" {
 test "a page that's read ahead is needed once, and not if it's released first" {
   lines: List<Str> = ["0 read 0x7000 1", "1 release 0x9000 0x1000", "9 read 0x8000 0x2000"]
   stats = replay_lines(lines + ["9 write 0x8000 ff"], ahead: 9).restore.stats
-  expect (stats.pages_ahead, stats.needed_ahead, stats.dropped_pages, stats.faults) == (2, 1, 1, 1)
+  expect (stats.pages_read_ahead, stats.needed_ahead, stats.dropped_pages, stats.faults)
+    == (2, 1, 1, 1)
 }
 
 test "reads that are longer than the buffer arrive whole" {
@@ -131,6 +132,6 @@ test "the reads and the waits match a plain version" (
   expect restore.stats.fault_wait == expected.waits.sum() * 1000
   expect restore.stats.longest_fault == (expected.waits.max() else 0) * 1000
   expect restore.stats.dropped_pages == expected.dropped_pages
-  expect restore.stats.pages_ahead == expected.pages_ahead.size
+  expect restore.stats.pages_read_ahead == expected.pages_read_ahead.size
   expect restore.stats.needed_ahead == expected.needed_ahead(steps)
 }

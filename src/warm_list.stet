@@ -18,7 +18,7 @@ spec fn ranks_above(starts: [List<Event>], page: Int, other: Int) -> Bool {
   if earliest != other_earliest { earliest < other_earliest } else { page < other }
 }
 
-// The ticket's rule for the warm list, in terms of the starts' events and a size in bytes.
+// The rule for the warm list, in terms of the starts' events and a size in bytes.
 pub spec fn is_best(warm: [u32], in_batch: [Bool], starts: [List<Event>], size: Int) -> Bool {
   spare = size - warm.size * page_size
   spare >= 0

@@ -84,7 +84,7 @@ test "both commands match plain versions, from the traces to the report" (
     ]
 
     if ahead > 0 {
-      (extra, needed) = (times.pages_ahead.size, times.needed_ahead(steps))
+      (extra, needed) = (times.pages_read_ahead.size, times.needed_ahead(steps))
       expect lines.remove(9) == "pages read ahead: {extra}, and the start needed {needed}"
     }
 
