@@ -93,6 +93,9 @@ pub fn Tally.note(edit self, event: Event) {
   @history = proof_only(earlier + [latest + [event]])
 }
 
+// How many pages a batch has. This is only for claims, so that they share no count with the code.
+pub spec fn batch_size_of(in_batch: [Bool]) -> Int { in_batch.count(is_chosen => is_chosen) }
+
 // The rule for the batch before its gaps are filled, in terms of the starts' events and a budget in
 // bytes. Filling may then add pages that this would leave out (see gaps.stet).
 pub spec fn is_best_batch(
@@ -101,7 +104,7 @@ pub spec fn is_best_batch(
   budget: Int,
   min_starts: Int,
 ) -> Bool {
-  spare = budget - in_batch.count(is_chosen => is_chosen) * page_size
+  spare = budget - batch_size_of(in_batch) * page_size
   spare >= 0 and every page in 0..in_batch.size {
     needed_by = starts.count(start => needs(start, page))
     if in_batch[page] {
@@ -126,7 +129,7 @@ pub fn Tally.best_batch(self, budget: Int, min_starts: MinStarts) -> List<Bool> 
 // a tie, which tends to keep neighbors together, and so the table short.
 fn choose(needed_by: [u32], room: Size, min_starts: MinStarts) -> List<Bool> {
   claim result.size == needed_by.size
-  claim result.count(is_chosen => is_chosen) <= room
+  claim batch_size_of(result) <= room
   claim every page in 0..result.size {
     if result[page] { needed_by[page] >= min_starts }
   }
@@ -139,9 +142,7 @@ fn choose(needed_by: [u32], room: Size, min_starts: MinStarts) -> List<Bool> {
   }
 
   claim every page in 0..result.size {
-    if not result[page] and needed_by[page] >= min_starts {
-      result.count(is_chosen => is_chosen) == room
-    }
+    if not result[page] and needed_by[page] >= min_starts { batch_size_of(result) == room }
   }
 
   cutoff = find_cutoff(needed_by, room, min_starts - 1)
@@ -150,7 +151,7 @@ fn choose(needed_by: [u32], room: Size, min_starts: MinStarts) -> List<Bool> {
   spec spare_at_first = spare
   for page, starts in needed_by {
     invariant in_batch.size == page and 0 <= spare <= spare_at_first
-    invariant in_batch.count(is_chosen => is_chosen)
+    invariant batch_size_of(in_batch)
       == count_above(needed_by[..page], cutoff) + spare_at_first - spare
     invariant spare_at_first - spare
       == min(spare_at_first, needed_by[..page].count(n => n == cutoff))

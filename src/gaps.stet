@@ -1,5 +1,6 @@
 // Fills the small gaps in the opening batch, with the room that its budget has to spare.
 
+import ./batch { batch_size_of }
 import ./pages { page_size }
 
 // A gap's pages, from `first` up to `end`.
@@ -26,7 +27,7 @@ spec fn is_gap(in_batch: [Bool], first: Int, end: Int) -> Bool {
 // none joins it from before its first or after its last. A gap is filled whole and is small
 // enough, or else it's left as it was, and is too large for `largest` or for the room that's left.
 pub spec fn is_filled(after: [Bool], before: [Bool], largest: Int, budget: Int) -> Bool {
-  spare = budget - after.count(is_chosen => is_chosen) * page_size
+  spare = budget - batch_size_of(after) * page_size
   after.size == before.size
     and (every page in 0..before.size {
       if after[page] != before[page] {
@@ -48,10 +49,8 @@ pub spec fn is_filled(after: [Bool], before: [Bool], largest: Int, budget: Int) 
 pub fn fill(in_batch: [Bool], needed_by: [u32], largest: Int, budget: Int) -> Filling {
   require largest >= 0, budget >= 0, in_batch.size == needed_by.size
   claim is_filled(result.in_batch, in_batch, largest, budget)
-  claim result.in_batch.count(is_chosen => is_chosen)
-    == in_batch.count(is_chosen => is_chosen) + result.filled_pages
-  claim result.filled_pages == 0
-    or result.in_batch.count(is_chosen => is_chosen) * page_size <= budget
+  claim batch_size_of(result.in_batch) == batch_size_of(in_batch) + result.filled_pages
+  claim result.filled_pages == 0 or batch_size_of(result.in_batch) * page_size <= budget
   claim if largest < page_size { result.in_batch == in_batch }
 
   // Each gap that's small enough is counted once, as what became of it, and no other gap is.
@@ -68,8 +67,7 @@ pub fn fill(in_batch: [Bool], needed_by: [u32], largest: Int, budget: Int) -> Fi
   for done, gap in ranked {
     invariant filling.in_batch.size == in_batch.size
     invariant filling.filled_pages == 0 or 0 < filling.filled_pages <= spare
-    invariant filling.in_batch.count(is_chosen => is_chosen)
-      == in_batch.count(is_chosen => is_chosen) + filling.filled_pages
+    invariant batch_size_of(filling.in_batch) == batch_size_of(in_batch) + filling.filled_pages
     invariant filling.filled_gaps == ranked[..done].count(tried => filling.in_batch[tried.first])
     invariant filling.filled_pages + filling.unfilled_pages
       == ranked[..done].sum(tried => tried.end - tried.first)

@@ -2,6 +2,7 @@
 // first slots, the warm list has the next, and the other pages have the rest. The list keeps its
 // own order, and the other two parts are in address order.
 
+import ./batch { batch_size_of }
 import ./pages { PageCount, is_same_page, page_size }
 import ./plan { Plan }
 
@@ -26,8 +27,8 @@ spec fn other_pages(plan: Plan) -> [Bool] {
 pub spec fn slot_for(plan: Plan, page: Int) -> Int {
   require 0 <= page < plan.page_count()
 
-  if plan.in_batch[page] { return plan.in_batch[..page].count(is_chosen => is_chosen) }
-  batch_size = plan.in_batch.count(is_chosen => is_chosen)
+  if plan.in_batch[page] { return batch_size_of(plan.in_batch[..page]) }
+  batch_size = batch_size_of(plan.in_batch)
   if plan.warm.find_where(listed => listed == page) is some(rank) { return batch_size + rank }
   batch_size + plan.warm.size + other_pages(plan)[..page].count(is_other => is_other)
 }
@@ -54,9 +55,9 @@ pub fn Layout.new(plan: Plan) -> Layout {
   for page in plan.warm { is_other[page] = false }
   prove is_other == other_pages(plan)
 
-  batch = marked_pages(plan.in_batch)
-  batch_size = batch.size
-  page_in = batch + plan.warm + marked_pages(is_other)
+  chosen = marked_pages(plan.in_batch)
+  batch_size = chosen.size
+  page_in = chosen + plan.warm + marked_pages(is_other)
   prove every slot, page in page_in { page < plan.page_count() and slot_for(plan, page) == slot }
   prove every page in 0..plan.page_count() {
     0 <= slot_for(plan, page) < page_in.size and page_in[slot_for(plan, page)] == page

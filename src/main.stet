@@ -3,7 +3,7 @@
 import cli
 import io
 import system
-import ./batch { MinStarts, Tally }
+import ./batch { MinStarts, Tally, batch_size_of }
 import ./byte_size { ByteSize }
 import ./gaps
 import ./image
@@ -82,7 +82,7 @@ fn pack(snapshot_file: cli.File, traces: [cli.File], options: PackOptions) -> Te
 
   // Whatever is added to it, the process never waits for more pages than the budget allows.
   claim before image_writer.write(_, plan, _) {
-    plan.in_batch.count(is_chosen => is_chosen) * page_size <= options.budget.bytes
+    batch_size_of(plan.in_batch) * page_size <= options.budget.bytes
   }
 
   // The warm list is the best for that batch.
