@@ -15,6 +15,68 @@ pub data Filling {
   unfilled_pages: Int = 0,
 }
 
+// Both sizes are in bytes. A gap that the budget can't hold all of is passed over.
+pub fn fill(in_batch: [Bool], needed_by: [u32], largest: Int, budget: Int) -> Filling {
+  require largest >= 0, budget >= 0, in_batch.size == needed_by.size
+  claim is_filled(result.in_batch, in_batch, largest, budget)
+  claim batch_size_of(result.in_batch) == batch_size_of(in_batch) + result.filled_pages
+  claim result.filled_pages == 0 or batch_size_of(result.in_batch) * page_size <= budget
+  claim result.counts_once(find_gaps(in_batch, largest / page_size))
+
+  var filling = Filling { in_batch: copy in_batch }
+
+  // No gap is that small, so this only saves time. It spares a default `pack` two passes.
+  if largest < page_size { return filling }
+
+  spare = budget / page_size - in_batch.count(is_chosen => is_chosen)
+  var ranked = find_gaps(in_batch, largest / page_size)
+  ranked.sort_by(gap => rank(needed_by[gap.first..gap.end]))
+  for done, gap in ranked {
+    invariant filling.counts_once(ranked[..done])
+    invariant filling.filled_pages == 0 or 0 < filling.filled_pages <= spare
+    invariant batch_size_of(filling.in_batch) == batch_size_of(in_batch) + filling.filled_pages
+    invariant only_adds(filling.in_batch, in_batch, ranked[..done])
+    invariant are_whole_or_too_large(ranked[..done], filling.in_batch, spare - filling.filled_pages)
+
+    size = gap.end - gap.first
+    if filling.filled_pages + size <= spare {
+      prove every page in gap.first..gap.end { not filling.in_batch[page] }
+      filling.in_batch[gap.first..gap.end].fill(true)
+      filling.filled_gaps += 1
+      filling.filled_pages += size
+    } else {
+      filling.unfilled_gaps += 1
+      filling.unfilled_pages += size
+    }
+  }
+
+  filling
+}
+
+// Returns the gaps of at most this many pages, in address order.
+fn find_gaps(in_batch: [Bool], most_pages: Size) -> List<Gap> {
+  claim lists_gaps(result, in_batch, most_pages)
+
+  // `first` is just after the last page of the batch that's been seen, or 0 if none has.
+  var found = List<Gap>(), first = 0
+  for end, is_chosen in in_batch {
+    invariant 0 <= first <= end and (first == 0 or in_batch[first - 1])
+    invariant every page in first..end { not in_batch[page] }
+
+    if not is_chosen { continue }
+    if 0 < first < end and end - first <= most_pages { found.push(Gap { first, end }) }
+    first = end + 1
+  }
+
+  found
+}
+
+// Puts gaps in order by their most needed page, and then by their least needed.
+fn rank(needed_by: [u32]) -> (Int, Int) {
+  (some(most), some(fewest)) = (needed_by.max(), needed_by.min()) else panic("a gap has a page")
+  (-Int(most), -Int(fewest))
+}
+
 // Whether the batch leaves out the pages from `first` up to `end`, and has those on either side.
 spec fn is_gap(in_batch: [Bool], first: Int, end: Int) -> Bool {
   0 < first < end < in_batch.size
@@ -45,80 +107,6 @@ pub spec fn is_filled(after: [Bool], before: [Bool], largest: Int, budget: Int) 
     }
 }
 
-// Both sizes are in bytes. A gap that the budget can't hold all of is passed over.
-pub fn fill(in_batch: [Bool], needed_by: [u32], largest: Int, budget: Int) -> Filling {
-  require largest >= 0, budget >= 0, in_batch.size == needed_by.size
-  claim is_filled(result.in_batch, in_batch, largest, budget)
-  claim batch_size_of(result.in_batch) == batch_size_of(in_batch) + result.filled_pages
-  claim result.filled_pages == 0 or batch_size_of(result.in_batch) * page_size <= budget
-  claim if largest < page_size { result.in_batch == in_batch }
-
-  // Each gap that's small enough is counted once, as what became of it, and no other gap is.
-  spec small = find_gaps(in_batch, largest / page_size)
-  claim result.filled_gaps == small.count(gap => result.in_batch[gap.first])
-  claim result.filled_gaps + result.unfilled_gaps == small.size
-  claim result.filled_pages + result.unfilled_pages == small.sum(gap => gap.end - gap.first)
-
-  var filling = Filling { in_batch: copy in_batch }
-  if largest < page_size { return filling }
-  spare = budget / page_size - in_batch.count(is_chosen => is_chosen)
-  var ranked = find_gaps(in_batch, largest / page_size)
-  ranked.sort_by(gap => rank(needed_by[gap.first..gap.end]))
-  for done, gap in ranked {
-    invariant filling.in_batch.size == in_batch.size
-    invariant filling.filled_pages == 0 or 0 < filling.filled_pages <= spare
-    invariant batch_size_of(filling.in_batch) == batch_size_of(in_batch) + filling.filled_pages
-    invariant filling.filled_gaps == ranked[..done].count(tried => filling.in_batch[tried.first])
-    invariant filling.filled_pages + filling.unfilled_pages
-      == ranked[..done].sum(tried => tried.end - tried.first)
-    invariant every page in 0..in_batch.size {
-      if filling.in_batch[page] != in_batch[page] {
-        filling.in_batch[page] and any i in 0..done { ranked[i].first <= page < ranked[i].end }
-      }
-    }
-
-    // Each gap that's been tried is filled whole, or is untouched and still doesn't fit.
-    invariant every i in 0..done {
-      (every page in ranked[i].first..ranked[i].end {
-        filling.in_batch[page] == filling.in_batch[ranked[i].first]
-      })
-        and (filling.in_batch[ranked[i].first]
-          or filling.filled_pages + ranked[i].end - ranked[i].first > spare)
-    }
-
-    if filling.filled_pages + gap.end - gap.first > spare {
-      filling.unfilled_gaps += 1
-      filling.unfilled_pages += gap.end - gap.first
-      continue
-    }
-
-    prove every page in gap.first..gap.end { not filling.in_batch[page] }
-    filling.in_batch[gap.first..gap.end].fill(true)
-    filling.filled_gaps += 1
-    filling.filled_pages += gap.end - gap.first
-  }
-
-  filling
-}
-
-// Returns the gaps of at most this many pages, in address order.
-fn find_gaps(in_batch: [Bool], most_pages: Size) -> List<Gap> {
-  claim lists_gaps(result, in_batch, most_pages)
-
-  // `first` is just after the last page of the batch that's been seen, or 0 if none has.
-  var found = List<Gap>(), first = 0
-  for end, is_chosen in in_batch {
-    invariant 0 <= first <= end and (first == 0 or in_batch[first - 1])
-    invariant every page in first..end { not in_batch[page] }
-
-    if not is_chosen { continue }
-    if 0 < first < end and end - first <= most_pages { found.push(Gap { first, end }) }
-    first = end + 1
-  }
-
-  found
-}
-
 // Whether these are all of the gaps of at most this many pages, once each.
 spec fn lists_gaps(gaps: [Gap], in_batch: [Bool], most_pages: Int) -> Bool {
   (every gap in gaps {
@@ -136,8 +124,26 @@ spec fn lists_gaps(gaps: [Gap], in_batch: [Bool], most_pages: Int) -> Bool {
     }
 }
 
-// Puts gaps in order by their most needed page, and then by their least needed.
-fn rank(needed_by: [u32]) -> (Int, Int) {
-  (some(most), some(fewest)) = (needed_by.max(), needed_by.min()) else panic("a gap has a page")
-  (-Int(most), -Int(fewest))
+// Whether each of these gaps is counted once, as what became of it, and no other gap is.
+spec fn Filling.counts_once(self, gaps: [Gap]) -> Bool {
+  @filled_gaps == gaps.count(gap => @in_batch[gap.first])
+    and @filled_gaps + @unfilled_gaps == gaps.size
+    and @filled_pages + @unfilled_pages == gaps.sum(gap => gap.end - gap.first)
+}
+
+// Whether `after` is `before` with some pages of these gaps added, and no other change.
+spec fn only_adds(after: [Bool], before: [Bool], gaps: [Gap]) -> Bool {
+  after.size == before.size and every page in 0..before.size {
+    if after[page] != before[page] {
+      after[page] and any gap in gaps { gap.first <= page < gap.end }
+    }
+  }
+}
+
+// Whether each of these gaps is filled whole, or is untouched and has more pages than `room`.
+spec fn are_whole_or_too_large(gaps: [Gap], in_batch: [Bool], room: Int) -> Bool {
+  every gap in gaps {
+    (every page in gap.first..gap.end { in_batch[page] == in_batch[gap.first] })
+      and (in_batch[gap.first] or gap.end - gap.first > room)
+  }
 }

@@ -75,7 +75,6 @@ fn pack(snapshot_file: cli.File, traces: [cli.File], options: PackOptions) -> Te
         files == traces
           and batch.is_best_batch(best, tally.history, options.budget.bytes, options.min_starts)
           and gaps.is_filled(plan.in_batch, best, options.fill_gaps.bytes, options.budget.bytes)
-          and if options.fill_gaps.bytes < page_size { plan.in_batch == best }
       }
     }
   }
