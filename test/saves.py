@@ -127,3 +127,10 @@ for command, out in [
 dying, running = [stop_while_writing(PACK, "out") for _ in range(2)]
 kill(dying)
 assert finish(running) == (0, "") and not hidden_in(".")
+
+# A user's file with the wrong key stays, though the runtime complains that we tried it.
+wrong_key = ".out.0123456789abcdef.saving~"
+open(wrong_key, "w").close()
+exit_code, messages = finish(start(PACK, "out"))
+assert exit_code == 0 and messages.startswith("A name was denied") and messages.count("\n") == 1
+assert hidden_in(".") == {wrong_key}

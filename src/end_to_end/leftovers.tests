@@ -79,6 +79,14 @@ test "what a save can't or mustn't remove stays, and doesn't stop it" with scena
   })
 }
 
+test "an output that's named like its own hidden file isn't cleared" with scenarios {
+  with_inputs(two_starts, () => {
+    out = "{".".repeat(120)}0123456789abcdef.saving~"
+    expect run_command("pack snap a -o {out}").exit_code == 0
+    expect hidden_in(".") == [out]
+  })
+}
+
 test "a save succeeds in a folder that can't be listed" with scenarios {
   with_inputs(two_starts, () => {
     main_host().run_function(() => file_details.make_folder("drop", 0o300))
