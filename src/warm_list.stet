@@ -56,6 +56,8 @@ pub fn choose(tally: Tally, in_batch: [Bool], size: Int) -> List<u32> {
   }
 
   ranked.sort_by(page => (-Int(tally.needed_by[page]), tally.earliest_micros[page], page))
+
+  // Sorting loses no candidate, so one that's left out was cut off for lack of room.
   prove every page in 0..in_batch.size {
     if is_candidate(tally.history, in_batch, page) { ranked.has(u32.wrap(page)) }
   }
